@@ -71,6 +71,9 @@ fn locate(answers: [Letter], span: Span, letters: Letters, runs_forward: Bool) -
 
 // Reports whether choice `letter` of this question, which stands at `place`, is true of `answers`.
 pub fn Question.is_true(self, place: Place, letter: Letter, answers: [Letter]) -> Bool {
+  require place < answers.size and @fits(place, answers.size)
+  claim never panics
+
   own_answer = answers[place]
   index = Int(letter)
   match self {
@@ -87,24 +90,28 @@ pub fn Question.is_true(self, place: Place, letter: Letter, answers: [Letter]) -
   }
 }
 
-// Reports whether every question that this one mentions is in a quiz of this size.
-pub fn Question.fits(self, quiz_size: Size) -> Bool {
+// Reports whether this question can stand at `place`: it mentions only questions that the quiz has,
+// and a search offers only questions that it covers.
+pub fn Question.fits(self, place: Place, quiz_size: Size) -> Bool {
   match self {
-    :locate(_, _, choices) => choices.all(choice => choice is not some(place) or place < quiz_size)
+    :locate(search, _, choices) =>
+      choices.all(choice => choice is not some(found) or search.span(place, quiz_size).has(found))
     :count(span, _, _) => span.start <= span.end <= quiz_size
-    :pick(_, choices) => choices.all(place => place < quiz_size)
+    :pick(_, choices) => choices.all(other => other < quiz_size)
     :answer_to(other, _) | :distance(other, _) => other < quiz_size
     :frequency(_, _) => true
   }
 }
 
 pub data Quiz { questions: List<Question> }
-  where questions.all(question => question.fits(questions.size))
+  where every place in 0..questions.size { questions[place].fits(place, questions.size) }
 
 pub fn Quiz.size(self) -> Size { @questions.size }
 
 // Reports whether `answers` gets every question right.
 pub fn Quiz.is_consistent(self, answers: [Letter]) -> Bool {
+  claim never panics
+
   answers.size == @size()
     and every place in 0..@size() { @questions[place].is_true(place, answers[place], answers) }
 }

@@ -18,12 +18,17 @@ test "a search finds the nearest match in its direction, or none" {
 }
 
 test "next and previous leave out the question that asks, and first and last don't" {
-  choices: [Place?; 5] = [0, 3, 6, 1, none]
-  expect true_choices(3, :locate(:next, :own_answer, choices)) == "C"
-  expect true_choices(3, :locate(:previous, :own_answer, choices)) == "A"
-  expect true_choices(6, :locate(:next, :own_answer, choices)) == "E"
-  expect true_choices(0, :locate(:previous, :own_answer, choices)) == "E"
-  expect true_choices(0, :locate(:first, :own_answer, choices)) == "A"
+  expect true_choices(1, :locate(:next, :own_answer, [2, 3, 5, 6, none])) == "C"
+  expect true_choices(6, :locate(:previous, :own_answer, [0, 3, 4, 5, none])) == "B"
+  expect true_choices(2, :locate(:next, :own_answer, [3, 4, 5, 6, none])) == "E"
+  expect true_choices(4, :locate(:previous, :own_answer, [0, 1, 2, 3, none])) == "E"
+  expect true_choices(0, :locate(:first, :own_answer, [0, 3, 6, 1, none])) == "A"
+}
+
+test "a question doesn't fit if it points outside the quiz or its own search" {
+  expect Question.answer_to(6, [:a, :b, :c, :d, :e]).fits(0, 7)
+  expect not Question.answer_to(7, [:a, :b, :c, :d, :e]).fits(0, 7)
+  expect not Question.locate(:next, :vowel, [2, 3, 4, 5, none]).fits(2, 7)
 }
 
 test "a count includes the question that asks, if it's in the span" {
