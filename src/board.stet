@@ -1,0 +1,78 @@
+// What a solver knows so far: the letters that are still possible for each question.
+import ./conditions { Condition }
+import ./letters { Letter, Letters }
+import ./questions { Place }
+
+// The answer to the question at `place` is one of `letters`.
+pub data Fact { place: Place, letters: Letters }
+
+pub spec fn Fact.holds(self, answers: [Letter]) -> Bool {
+  @place < answers.size and @letters.has(answers[@place])
+}
+
+pub data Board { possible: List<Letters> }
+
+pub fn Board.blank(quiz_size: Size) -> Board {
+  Board { possible: List.filled(quiz_size, Letters.full()) }
+}
+
+pub fn Board.size(self) -> Size { @possible.size }
+
+// Reports whether `answers` is one of the lists that haven't been ruled out.
+pub spec fn Board.allows(self, answers: [Letter]) -> Bool {
+  answers.size == @possible.size
+    and every place in 0..answers.size { @possible[place].has(answers[place]) }
+}
+
+// Returns a question's answer, once it's the only letter left.
+pub fn Board.answer(self, place: Place) -> Letter? { @possible[place].single() }
+
+pub fn Board.knows(self, fact: Fact) -> Bool { @possible[fact.place].is_within(fact.letters) }
+
+pub fn Board.learn(edit self, fact: Fact) {
+  @possible[fact.place] = @possible[fact.place].intersection(fact.letters)
+}
+
+// Returns how many questions in the condition's span are sure to count toward it.
+pub fn Board.fewest(self, condition: Condition) -> Int {
+  @possible[condition.span.start..condition.span.end].count(
+    left => left.is_within(condition.letters)
+  )
+}
+
+// Returns how many questions in the condition's span could still count toward it.
+pub fn Board.most(self, condition: Condition) -> Int {
+  @possible[condition.span.start..condition.span.end].count(
+    left => left.overlaps(condition.letters)
+  )
+}
+
+// Reports whether the condition can no longer be met.
+pub fn Board.breaks(self, condition: Condition) -> Bool {
+  require condition.fits(@size())
+  claim every answers: List<Letter> {
+    if result and @allows(answers) { not condition.holds(answers) }
+  } by {
+    if @allows(answers) {
+      count_is_bounded(
+        @possible[condition.span.start..condition.span.end],
+        answers[condition.span.start..condition.span.end],
+        condition.letters,
+      )
+    }
+  }
+
+  @fewest(condition) > condition.count or @most(condition) < condition.count
+}
+
+proof fn count_is_bounded(possible: [Letters], answers: [Letter], letters: Letters) {
+  require possible.size == answers.size
+  require every i in 0..answers.size { possible[i].has(answers[i]) }
+  claim possible.count(left => left.is_within(letters))
+    <= answers.count(answer => letters.has(answer))
+    <= possible.count(left => left.overlaps(letters))
+
+  if answers.size > 0 {
+    count_is_bounded(possible[..answers.size - 1], answers[..answers.size - 1], letters)
+  }
+}
