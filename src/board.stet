@@ -10,10 +10,28 @@ pub spec fn Fact.holds(self, answers: [Letter]) -> Bool {
   @place < answers.size and @letters.has(answers[@place])
 }
 
+pub spec fn crosses_out(findings: [Fact], place: Place, letter: Letter) -> Bool {
+  any finding in findings { finding.place == place and not finding.letters.has(letter) }
+}
+
 pub data Board { possible: List<Letters> }
 
 pub fn Board.blank(quiz_size: Size) -> Board {
   Board { possible: List.filled(quiz_size, Letters.full()) }
+}
+
+// Returns a board that holds these facts and no others.
+pub fn Board.knowing(quiz_size: Size, facts: [Fact]) -> Board {
+  claim result.size() == quiz_size
+  claim every answers: List<Letter> {
+    if answers.size == quiz_size and every fact in facts { fact.holds(answers) } {
+      result.allows(answers)
+    }
+  }
+
+  var board = Board.blank(quiz_size)
+  board.learn_all(facts)
+  board
 }
 
 pub fn Board.size(self) -> Size { @possible.size }
@@ -31,6 +49,18 @@ pub fn Board.knows(self, fact: Fact) -> Bool { @possible[fact.place].is_within(f
 
 pub fn Board.learn(edit self, fact: Fact) {
   @possible[fact.place] = @possible[fact.place].intersection(fact.letters)
+}
+
+pub fn Board.learn_all(edit self, facts: [Fact]) {
+  claim @size() == (old self).size()
+  claim every place in 0..@size() {
+    every letter: Letter {
+      @possible[place].has(letter)
+        == ((old @possible)[place].has(letter) and not crosses_out(facts, place, letter))
+    }
+  }
+
+  for fact in facts { @learn(fact) }
 }
 
 // Returns how many questions in the condition's span are sure to count toward it.

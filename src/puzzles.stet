@@ -1,0 +1,114 @@
+// A finished puzzle. `certify` is the only way to get one, so whatever is printed has passed it.
+import ./board { Board, Fact, crosses_out }
+import ./letters { Letter, Letters }
+import ./questions { Place, Quiz }
+import ./steps { Step }
+
+pub type Puzzle {
+  pub readonly quiz: Quiz,
+  pub readonly answers: List<Letter>,
+  pub readonly steps: List<Step>,
+}
+  // There's exactly one way to get every question right.
+  claim @quiz.is_consistent(@answers)
+  claim every other: List<Letter> {
+    if @quiz.is_consistent(other) { other == @answers }
+  }
+  // Under it, each question has exactly one true choice.
+  claim has_one_true_choice_each(@quiz, @answers)
+  // No step uses anything before it's established, and each follows from what it uses.
+  claim every at, step in @steps {
+    every given in step.givens() { is_established(given, @steps, at) }
+  }
+  claim every step in @steps { step.follows(@quiz) }
+  // The steps reach every answer.
+  claim every place, answer in @answers {
+    is_established(Fact { place, letters: Letters.only(answer) }, @steps, @steps.size)
+  }
+  // There's an opening deduction.
+  claim @steps.size > 0 and is_opening(@steps[0])
+
+// Each letter that `fact` leaves out has been crossed out by one of the first `count` steps.
+spec fn is_established(fact: Fact, steps: [Step], count: Int) -> Bool {
+  every letter: Letter {
+    fact.letters.has(letter) or is_crossed_out(fact.place, letter, steps, count)
+  }
+}
+
+spec fn is_crossed_out(place: Place, letter: Letter, steps: [Step], count: Int) -> Bool {
+  any at in 0..min(count, steps.size) { crosses_out(steps[at].findings, place, letter) }
+}
+
+// Reports whether a step crosses something out with nothing to go on.
+pub fn is_opening(step: Step) -> Bool {
+  step.givens().is_empty() and step.findings.any(finding => finding.letters != Letters.full())
+}
+
+// Reports whether each question's answer is a true choice, and its only one.
+pub fn has_one_true_choice_each(quiz: Quiz, answers: [Letter]) -> Bool {
+  answers.size == quiz.size() and every place in 0..quiz.size() {
+    Letter.all.all(
+      letter => quiz.questions[place].is_true(place, letter, answers) == (letter == answers[place])
+    )
+  }
+}
+
+pub type Flaw =
+  | not_one_true_choice
+  | no_opening
+  | used_too_early(step: Size)
+  | does_not_follow(step: Size)
+  | unfinished
+
+// Follows the steps from a blank board, and returns the board that they leave.
+fn replay(quiz: Quiz, steps: [Step]) -> Board {
+  claim if succeeds {
+    result.size() == quiz.size()
+      and (every at, step in steps {
+        every given in step.givens() { is_established(given, steps, at) }
+      })
+      and (every step in steps { step.follows(quiz) })
+      and keeps_solutions(result, quiz)
+      and is_explained(result, steps, steps.size)
+  }
+
+  var board = Board.blank(quiz.size())
+  for at, step in steps {
+    invariant board.size() == quiz.size()
+    invariant keeps_solutions(board, quiz) and is_explained(board, steps, at)
+    invariant every done in 0..at {
+      every given in steps[done].givens() { is_established(given, steps, done) }
+    }
+
+    invariant every done in 0..at { steps[done].follows(quiz) }
+
+    if not step.givens().all(given => board.knows(given)) { fail Flaw.used_too_early(at) }
+    if not step.is_sound(quiz) { fail Flaw.does_not_follow(at) }
+    board.learn_all(step.findings)
+  }
+
+  board
+}
+
+spec fn keeps_solutions(board: Board, quiz: Quiz) -> Bool {
+  every answers: List<Letter> {
+    if quiz.is_consistent(answers) { board.allows(answers) }
+  }
+}
+
+// Whatever is missing from the board was crossed out by one of the first `count` steps.
+spec fn is_explained(board: Board, steps: [Step], count: Int) -> Bool {
+  every place, left in board.possible {
+    is_established(Fact { place, letters: left }, steps, count)
+  }
+}
+
+// Fails with the first flaw that it finds, if these don't make a fair puzzle.
+pub fn certify(take quiz: Quiz, take answers: List<Letter>, take steps: List<Step>) -> Puzzle {
+  if not has_one_true_choice_each(quiz, answers) { fail Flaw.not_one_true_choice }
+  if steps.is_empty() or not is_opening(steps[0]) { fail Flaw.no_opening }
+
+  board = replay(quiz, steps)
+  if board.possible != answers.map(answer => Letters.only(answer)) { fail Flaw.unfinished }
+  Puzzle { quiz, answers, steps }
+}

@@ -1,0 +1,73 @@
+import ./conditions { conditions_of }
+import ./samples { answers_of, fact, small_quiz }
+import ./steps { Choice, Evidence }
+
+fn evidence(choice: Choice, known: [Fact]) -> Evidence {
+  Evidence {
+    condition: conditions_of(small_quiz(), choice.place, choice.letter)[0],
+    side: :excluded,
+    known,
+  }
+}
+
+fn backfire(letter: Letter, forced_letter: Letter) -> Step {
+  forced = Choice { place: 1, letter: forced_letter }
+  Step {
+    argument: :backfires(Choice { place: 0, letter }, forced, evidence(forced, [])),
+    findings: [Fact { place: 0, letters: Letters.only(letter).complement() }],
+  }
+}
+
+// Solves the small quiz by hand.
+fn solution() -> List<Step> {
+  counted = evidence(Choice { place: 2, letter: :e }, [fact(0, "C"), fact(1, "A")])
+  [
+    backfire(:a, :b),
+    backfire(:b, :c),
+    backfire(:d, :e),
+    backfire(:e, :d),
+    Step { argument: :outright(fact(0, "C")), findings: [fact(1, "A")] },
+    Step {
+      argument: :impossible(Choice { place: 2, letter: :e }, counted),
+      findings: [fact(2, "D")],
+    },
+  ]
+}
+
+test "a quiz with a full explanation is certified" {
+  expect certify(small_quiz(), answers_of("CAD"), solution()).answers == answers_of("CAD")
+}
+
+test "wrong or missing answers are refused" {
+  expect certify(
+    small_quiz(),
+    answers_of(each("CAE", "CA", "")),
+    solution(),
+  ) fails :not_one_true_choice
+}
+
+test "a second true choice is refused, even beside the right one" {
+  var questions = small_quiz().questions
+  questions[2] = :pick(:letter(:a), [0, 2, 0, 1, 1])
+  expect certify(Quiz { questions }, answers_of("CAD"), solution()) fails :not_one_true_choice
+}
+
+test "an explanation has to open with nothing known" {
+  expect certify(small_quiz(), answers_of("CAD"), solution()[each(4, 6)..]) fails :no_opening
+}
+
+test "an answer can't be used before it's established" {
+  var steps = solution()
+  steps.swap(3, 4)
+  expect certify(small_quiz(), answers_of("CAD"), steps) fails :used_too_early(3)
+}
+
+test "a step can't find more than follows from it" {
+  var steps = solution()
+  steps[1].findings.push(fact(2, "D"))  // This is so, but nothing known yet shows it.
+  expect certify(small_quiz(), answers_of("CAD"), steps) fails :does_not_follow(1)
+}
+
+test "an explanation has to reach every answer" {
+  expect certify(small_quiz(), answers_of("CAD"), solution()[..5]) fails :unfinished
+}

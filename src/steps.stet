@@ -1,0 +1,112 @@
+// One deduction, and the check that it follows from the facts that it cites.
+import ./board { Board, Fact }
+import ./conditions { Condition, conditions_of }
+import ./letters { Letter, Letters }
+import ./questions { Place, Quiz }
+
+pub data Choice { place: Place, letter: Letter }
+
+pub fn Choice.fact(self) -> Fact { Fact { place: @place, letters: Letters.only(@letter) } }
+
+// Whether some questions are sure to count toward a condition, or sure not to.
+pub type Side = counted | excluded
+
+// What's known about the questions that a condition counts.
+pub data Evidence { condition: Condition, side: Side, known: List<Fact> }
+
+pub type Argument =
+  // One of these choices of a question is right, and they all have the same consequence.
+  | outright(source: Fact)
+  // This choice is right, and the evidence leaves just one way to meet its count.
+  | no_slack(choice: Choice, evidence: Evidence)
+  // This choice can't be true, given the evidence.
+  | impossible(choice: Choice, evidence: Evidence)
+  // This choice would force another one, which then couldn't be true.
+  | backfires(choice: Choice, forced: Choice, evidence: Evidence)
+
+pub data Step { argument: Argument, findings: List<Fact> }
+
+// Returns all that the step takes as already established.
+pub fn Step.givens(self) -> List<Fact> {
+  claim never panics
+
+  match @argument {
+    :outright(source) => if source.letters == Letters.full() { [] } else { [source] }
+    :no_slack(choice, evidence) => [choice.fact()] + evidence.known
+    :impossible(_, evidence) | :backfires(_, _, evidence) => evidence.known
+  }
+}
+
+// Returns the question that the argument ends with. It would be left with no true choice if a
+// finding were wrong.
+pub fn Step.witness(self) -> Place {
+  match @argument {
+    :outright(source) => source.place
+    :no_slack(choice, _) | :impossible(choice, _) => choice.place
+    :backfires(_, forced, _) => forced.place
+  }
+}
+
+// Reports whether `choice` can't be true on this board.
+fn is_false(quiz: Quiz, board: Board, choice: Choice) -> Bool {
+  require board.size() == quiz.size() and choice.place < quiz.size()
+  claim every answers: List<Letter> {
+    if result and quiz.is_consistent(answers) and board.allows(answers) {
+      answers[choice.place] != choice.letter
+    }
+  }
+
+  conditions_of(quiz, choice.place, choice.letter).any(condition => board.breaks(condition))
+}
+
+// Reports whether two choices can't both be right.
+fn clash(quiz: Quiz, board: Board, first: Choice, second: Choice) -> Bool {
+  require board.size() == quiz.size() and first.place < quiz.size() and second.place < quiz.size()
+  claim every answers: List<Letter> {
+    if result and quiz.is_consistent(answers) and board.allows(answers) {
+      answers[first.place] != first.letter or answers[second.place] != second.letter
+    }
+  }
+
+  var supposed = copy board
+  supposed.learn(first.fact())
+  supposed.learn(second.fact())
+  supposed.possible[first.place].is_empty()
+    or supposed.possible[second.place].is_empty()
+    or is_false(quiz, supposed, first)
+    or is_false(quiz, supposed, second)
+}
+
+// Reports whether every letter that `finding` crosses out clashes with every choice of `witness`.
+fn is_supported(quiz: Quiz, board: Board, witness: Place, finding: Fact) -> Bool {
+  require board.size() == quiz.size() and witness < quiz.size() and finding.place < quiz.size()
+  claim every answers: List<Letter> {
+    if result and quiz.is_consistent(answers) and board.allows(answers) { finding.holds(answers) }
+  }
+
+  Letter.all.all(letter => {
+    crossed_out = Choice { place: finding.place, letter }
+    finding.letters.has(letter) or Letter.all.all(other => clash(quiz, board, crossed_out, Choice {
+      place: witness,
+      letter: other,
+    }))
+  })
+}
+
+// Every list that gets the quiz right and agrees with the step's givens agrees with its findings.
+pub spec fn Step.follows(self, quiz: Quiz) -> Bool {
+  every answers: List<Letter> {
+    if quiz.is_consistent(answers) and every given in @givens() { given.holds(answers) } {
+      every finding in @findings { finding.holds(answers) }
+    }
+  }
+}
+
+// Checks the step on a board that holds its givens and nothing else, so it can't lean on anything
+// that it doesn't cite.
+pub fn Step.is_sound(self, quiz: Quiz) -> Bool {
+  claim if result { @follows(quiz) }
+
+  board = Board.knowing(quiz.size(), @givens())
+  @findings.all(finding => is_supported(quiz, board, @witness(), finding))
+}

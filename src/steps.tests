@@ -1,0 +1,41 @@
+import ./samples { fact, letters_of, small_quiz }
+
+fn choice(place: Place, letter: Letter) -> Choice { Choice { place, letter } }
+
+fn evidence(about: Choice, side: Side, known: [Fact]) -> Evidence {
+  Evidence { condition: conditions_of(small_quiz(), about.place, about.letter)[0], side, known }
+}
+
+fn is_sound(argument: Argument, findings: [Fact]) -> Bool {
+  Step { argument, findings }.is_sound(small_quiz())
+}
+
+test "a question's remaining choices limit another, but no further than they say" {
+  expect is_sound(:outright(fact(0, "AC")), [fact(1, "AB")])
+  expect not is_sound(:outright(fact(0, "AC")), [fact(1, "B")])
+  expect not is_sound(:outright(fact(0, "AC")), [fact(1, "AB"), fact(2, "D")])
+}
+
+test "a choice can be crossed out with nothing known" {
+  no_a = choice(2, :a)
+  expect is_sound(:impossible(no_a, evidence(no_a, :counted, [])), [fact(2, "BCDE")])
+
+  forced = choice(1, :b)
+  expect is_sound(:backfires(choice(0, :a), forced, evidence(forced, :excluded, [])), [
+    fact(0, "BCDE"),
+  ])
+}
+
+test "a true finding is refused if the step doesn't cite what it rests on" {
+  two = choice(2, :e)
+  expect is_sound(:impossible(two, evidence(two, :excluded, [fact(0, "BCDE")])), [fact(2, "ABCD")])
+  expect not is_sound(:impossible(two, evidence(two, :excluded, [])), [fact(2, "ABCD")])
+}
+
+test "a count that's been reached leaves no room for more" {
+  one = choice(2, :d)
+  argument: Argument = :no_slack(one, evidence(one, :counted, [fact(1, "A")]))
+  expect is_sound(argument, [fact(0, "BCDE")])
+  expect not is_sound(argument, [fact(0, "A")])
+  expect Step { argument, findings: [] }.givens() == [fact(2, "D"), fact(1, "A")]
+}
