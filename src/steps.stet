@@ -11,6 +11,14 @@ pub fn Choice.fact(self) -> Fact { Fact { place: @place, letters: Letters.only(@
 // Whether some questions are sure to count toward a condition, or sure not to.
 pub type Side = counted | excluded
 
+// Returns the letters that put a question on this side of a condition.
+pub fn Side.letters(self, condition: Condition) -> Letters {
+  match self {
+    :counted => condition.letters
+    :excluded => condition.letters.complement()
+  }
+}
+
 // What's known about the questions that a condition counts.
 pub data Evidence { condition: Condition, side: Side, known: List<Fact> }
 
