@@ -45,6 +45,18 @@ pub spec fn Board.allows(self, answers: [Letter]) -> Bool {
 // Returns a question's answer, once it's the only letter left.
 pub fn Board.answer(self, place: Place) -> Letter? { @possible[place].single() }
 
+// Returns the questions that have no answer yet.
+pub fn Board.open_places(self) -> List<Place> {
+  var places = List<Place>()
+  for place in 0..@size() {
+    if @answer(place) is none { places.push(place) }
+  }
+
+  places
+}
+
+pub fn Board.choices_left(self) -> Int { @possible.sum(left => left.size()) }
+
 pub fn Board.knows(self, fact: Fact) -> Bool { @possible[fact.place].is_within(fact.letters) }
 
 pub fn Board.learn(edit self, fact: Fact) {
