@@ -58,7 +58,8 @@ pub fn tally(answers: [Letter], span: Span, letters: Letters) -> Int {
   answers[span.start..span.end].count(answer => letters.has(answer))
 }
 
-fn locate(answers: [Letter], span: Span, letters: Letters, runs_forward: Bool) -> Place? {
+// Returns the first or last question in `span` that's answered with one of `letters`.
+pub fn locate(answers: [Letter], span: Span, letters: Letters, runs_forward: Bool) -> Place? {
   searched = answers[span.start..span.end]
   offset = if runs_forward {
     searched.find_where(answer => letters.has(answer))
