@@ -1,0 +1,57 @@
+import ./board { Board }
+import ./samples { answers_of }
+import ./solver { max_steps_per_answer }
+
+test "any size and seed give a varied puzzle that never takes long to yield its next answer" (
+  size: QuizSize,
+  seed: u64,
+) {
+  set_time_limit(120s)
+  puzzle = make(size, seed)
+  expect puzzle.answers.size == size
+
+  var prompts = Set<Text>()
+  for place, question in puzzle.quiz.questions { prompts.add(prompt(question, place, size)) }
+  expect prompts.size == size
+
+  var board = Board.blank(size), steps_without_answer = 0
+  for step in puzzle.steps {
+    open = board.open_places()
+    board.learn_all(step.findings)
+    steps_without_answer = if board.open_places() == open { steps_without_answer + 1 } else { 0 }
+    expect steps_without_answer < max_steps_per_answer
+  }
+}
+
+test "trying every list of answers finds just the hidden one" {
+  size = QuizSize(each(5, 6))
+  puzzle = make(size, u64(each(0..10)))
+  var solutions = List<List<Letter>>()
+  for number in 0..5.pow(size) {
+    answers = List.filled_by(size, place => Letter.all[number / 5.pow(place) % 5])
+    if puzzle.quiz.is_consistent(answers) { solutions.push(answers) }
+  }
+
+  expect solutions == [puzzle.answers]
+}
+
+test "a seed repeats its puzzle, and another seed doesn't" {
+  expect make(10, 7).quiz == make(10, 7).quiz
+  expect make(10, 7).quiz != make(10, 8).quiz
+}
+
+test "a quiz with no opening deduction is altered until it has one" {
+  in_order = [Letter.a, :b, :c, :d, :e]
+  questions = List.filled_by(5, place => Question.answer_to((place + 1) % 5, in_order))
+  expect solve(Quiz { questions }).near_miss == 0
+
+  answers = answers_of("CCCCC")
+  var rng = random.new(1)
+  (quiz, attempt) = improve(edit rng, Draft {
+    answers,
+    questions,
+    styles: List.filled(5, Style.answer_to),
+  }) else panic("it was thrown away")
+
+  expect certify(quiz, answers, attempt.steps).steps[0].givens().is_empty()
+}
