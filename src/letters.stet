@@ -30,6 +30,7 @@ pub fn Letters.matching(is_member: fn(Letter) -> Bool) -> Letters {
 pub fn Letters.full() -> Letters { Letters.matching(_ => true) }
 pub fn Letters.empty() -> Letters { Letters.matching(_ => false) }
 pub fn Letters.only(letter: Letter) -> Letters { Letters.matching(other => other == letter) }
+pub fn Letters.vowels() -> Letters { Letters.matching(letter => letter.is_vowel()) }
 
 pub fn Letters.has(self, letter: Letter) -> Bool {
   match letter {
@@ -67,7 +68,7 @@ pub fn Letters.single(self) -> Letter? {
 }
 
 expect Letter.a.distance(:c) == 2 and Letter.e.distance(:a) == 4
-expect Letters.matching(letter => letter.is_vowel()).list() == [:a, :e]
+expect Letters.vowels().list() == [:a, :e]
 
 test "sets agree with their lists of letters" (left: Letters, right: Letters) {
   shared_letters = left.list().filter(letter => right.list().has(letter))

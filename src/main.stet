@@ -7,7 +7,7 @@ const program = "selfquiz"
 
 // Makes a multiple-choice quiz whose questions are all about its own answers.
 data Options {
-  questions: QuizSize = 10,  // how many questions, from 5 to 30
+  questions: QuizSize = 10,  // how many questions
   seed: u64?,                // make the same quiz again (default: a new one)
 }
 

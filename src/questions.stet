@@ -17,7 +17,7 @@ pub type Sought = letter(Letter) | vowel | own_answer
 pub fn Sought.letters(self, own_answer: Letter) -> Letters {
   match self {
     :letter(letter) => Letters.only(letter)
-    :vowel => Letters.matching(letter => letter.is_vowel())
+    :vowel => Letters.vowels()
     :own_answer => Letters.only(own_answer)
   }
 }

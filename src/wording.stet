@@ -11,14 +11,14 @@ pub const instructions = [
 
 pub fn question_label(place: Place) -> Text { "Q{place + 1}" }
 
-pub table search_name(search: Search) -> Str {
+table search_name(search: Search) -> Str {
   :first    => "first"
   :last     => "last"
   :next     => "nearest later"
   :previous => "nearest earlier"
 }
 
-pub fn times_name(times: Size) -> Text {
+fn times_name(times: Size) -> Text {
   match times {
     1 => "once"
     2 => "twice"
