@@ -1,5 +1,6 @@
 import cli
 import io
+import ./key
 import ./maker { QuizSize }
 import ./plain_text
 
@@ -9,9 +10,12 @@ const program = "selfquiz"
 data Options {
   questions: QuizSize = 10,  // how many questions
   seed: u64?,                // make the same quiz again (default: a new one)
+  key: Bool,                 // print the key after the quiz
 }
 
-Options is cli.Cli { questions as "-n --questions", seed as "-s --seed" }
+Options is cli.Cli {
+  questions as "-n --questions", seed as "-s --seed", key as "-k --key"
+}
 
 fn run(options: Options) {
   // A fresh seed is kept short enough to copy from a printed sheet.
@@ -19,6 +23,9 @@ fn run(options: Options) {
   puzzle = maker.make(options.questions, seed)
   edition = "{options.questions} questions, seed {seed}"
   io.write_stdout(plain_text.sheet(puzzle.quiz, edition))
+  if options.key {
+    io.write_stdout("\n" + plain_text.answer_key(key.sections(puzzle)))
+  }
 }
 
 fn main() -> u8 {

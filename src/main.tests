@@ -21,3 +21,11 @@ test "sizes and seeds that are out of range are refused" with scenarios {
     expect refused.exit_code == 2 and refused.stdout == ""
   })
 }
+
+test "the key is printed only when it's asked for" with scenarios {
+  with_tool(() => {
+    quiz = run_command("-s 3").stdout
+    expect not quiz.contains("The key")
+    expect run_command("-s 3 --key").stdout.starts_with(quiz + "\nThe key, in solving order\n")
+  })
+}

@@ -16,7 +16,7 @@ pub fn either(letters: Letters) -> Text {
   series(letters.list().map(letter => "{letter.text}"), "or")
 }
 
-fn span_label(span: Span) -> Text { "Q{span.start + 1}–Q{span.end}" }
+pub fn span_label(span: Span) -> Text { "Q{span.start + 1}–Q{span.end}" }
 
 // Names questions that are in rising order, and shortens long runs, as in "Q1–Q4 and Q7".
 pub fn places_label(places: [Place]) -> Text {

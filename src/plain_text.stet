@@ -1,4 +1,6 @@
-// The sheet as plain text, for a terminal.
+// The sheet and the key as plain text, for a terminal.
+import unicode/wrapping
+import ./key { Section }
 import ./letters { Letter }
 import ./questions { Quiz }
 import ./wording { choice_label, instructions, prompt, question_label, title }
@@ -13,6 +15,21 @@ pub fn sheet(quiz: Quiz, edition: Str) -> Text {
     lines.push("")
     lines.push(question_label(place).pad_end(5) + prompt(question, place, quiz.size()))
     lines.push("     {choices.join("").trim_end()}")
+  }
+
+  lines.join("\n") + "\n"
+}
+
+pub fn answer_key(sections: [Section]) -> Text {
+  var lines: List<Text> = ["The key, in solving order"]
+  for at, section in sections {
+    lines.push("")
+    lines.push("{at + 1}.".pad_end(5) + section.heading())
+    for paragraph in section.paragraphs {
+      for row, line in wrapping.at_spaces(paragraph, 90.0, text => F64(text.char_count())) {
+        lines.push(if row == 0 { "     - {line}" } else { "       {line}" })
+      }
+    }
   }
 
   lines.join("\n") + "\n"

@@ -11,6 +11,10 @@ pub fn Span.only(place: Place) -> Span { Span { start: place, end: place + 1 } }
 pub fn Span.has(self, place: Place) -> Bool { @start <= place < @end }
 pub fn Span.size(self) -> Int { @end - @start }
 
+pub fn Span.places(self) -> List<Place> {
+  List.filled_by(@size(), offset => Place(@start + offset))
+}
+
 // The answers that a question looks for. `own_answer` is the answer of the question that's asking.
 pub type Sought = letter(Letter) | vowel | own_answer
 

@@ -1,0 +1,25 @@
+import ./maker { QuizSize, make }
+import ./puzzles { certify }
+import ./samples { answers_of, small_quiz }
+import ./solver { solve }
+
+test "the small quiz's key" {
+  written = sections(certify(small_quiz(), answers_of("CAD"), solve(small_quiz()).steps))
+  expect written.map(section => section.heading()) == ["Q1 is C", "Q2 is A", "Q3 is D"]
+  expect written[0].paragraphs[0]
+    == "If Q1 is A, then Q2 is B. If Q2 is B, then Q1 is B. But Q1 would be A. So Q1 is not A."
+  expect written[0].paragraphs[3].ends_with("So Q1 is not E. That leaves C for Q1.")
+  expect written[1].paragraphs == ["Q1 is C, which says that Q2 is A."]
+}
+
+test "a key gives each answer once, and ends with the whole board settled" (
+  size: QuizSize,
+  seed: u64,
+) {
+  set_time_limit(120s)
+  puzzle = make(size, seed)
+  written = sections(puzzle)
+  given = written.flat_map(section => section.answers).sorted_by(answer => answer.place)
+  expect given.map(answer => answer.letter) == puzzle.answers
+  expect written[written.size - 1].board.open_places().is_empty()
+}
