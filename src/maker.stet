@@ -22,12 +22,18 @@ pub fn make(size: QuizSize, seed: u64) -> Puzzle {
   var rng = random.new(seed)
   loop {
     answers = List.filled_by(size, _ => one_of(edit rng, Letter.all))
+    if is_lopsided(answers) { continue }
     first = first_draft(edit rng, answers) else continue
     (quiz, attempt) = improve(edit rng, first) else continue
     return certify(quiz, answers, attempt.steps) catch flaw {
       panic("the solver's work has a flaw: {flaw}")
     }
   }
+}
+
+// A quiz whose answers are mostly one letter is dull, and rewards guessing.
+fn is_lopsided(answers: [Letter]) -> Bool {
+  Letter.all.any(letter => 5 * answers.count(answer => answer == letter) > 2 * answers.size)
 }
 
 fn first_draft(edit rng: Rng, answers: [Letter]) -> Draft? {

@@ -9,6 +9,7 @@ test "any size and seed give a varied puzzle that never takes long to yield its 
   set_time_limit(120s)
   puzzle = make(size, seed)
   expect puzzle.answers.size == size
+  for _, alike in puzzle.answers.group_by(answer => answer) { expect 100 * alike.size <= 40 * size }
 
   var prompts = Set<Text>()
   for place, question in puzzle.quiz.questions { prompts.add(prompt(question, place, size)) }
