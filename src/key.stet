@@ -15,9 +15,7 @@ pub data Section {
   board: Board,  // What's known by the end of the section.
 }
 
-pub fn Section.heading(self) -> Text {
-  series(fact_clauses(@answers.map(answer => answer.fact())), "and")
-}
+pub fn Section.heading(self) -> Text { conclusion(@answers.map(answer => answer.fact())) }
 
 pub fn sections(puzzle: Puzzle) -> List<Section> {
   var done = List<Section>(), board = Board.blank(puzzle.quiz.size()), start = 0
