@@ -3,6 +3,8 @@ import io
 import ./key
 import ./maker { QuizSize }
 import ./plain_text
+import ./puzzles { Puzzle }
+import ./sheet_page
 
 const program = "selfquiz"
 
@@ -11,10 +13,11 @@ data Options {
   questions: QuizSize = 10,  // how many questions
   seed: u64?,                // make the same quiz again (default: a new one)
   key: Bool,                 // print the key after the quiz
+  out: cli.File?,            // save SVG pages in this folder, in place of printing
 }
 
 Options is cli.Cli {
-  questions as "-n --questions", seed as "-s --seed", key as "-k --key"
+  questions as "-n --questions", seed as "-s --seed", key as "-k --key", out as "-o --out FOLDER"
 }
 
 fn run(options: Options) {
@@ -22,10 +25,26 @@ fn run(options: Options) {
   seed = options.seed else u64(Random.below(1_000_000))
   puzzle = maker.make(options.questions, seed)
   edition = "{options.questions} questions, seed {seed}"
+  if options.out is some(folder) {
+    save(folder.path(), "quiz-{options.questions}-{seed}", puzzle, edition)
+    return
+  }
+
   io.write_stdout(plain_text.sheet(puzzle.quiz, edition))
   if options.key {
     io.write_stdout("\n" + plain_text.answer_key(key.sections(puzzle)))
   }
+}
+
+// `stem` names the puzzle, so one quiz's files never replace another's.
+fn save(folder: Path, stem: Str, puzzle: Puzzle, edition: Str) {
+  io.make_folders(folder)
+  save_page(folder, "{stem}.svg", sheet_page.draw(puzzle, edition))
+}
+
+fn save_page(folder: Path, name: Str, svg: Str) {
+  io.save("{folder}/{name}", svg)
+  io.write_stdout("Saved {name}\n")
 }
 
 fn main() -> u8 {

@@ -1,5 +1,5 @@
 // These tests run the real main on a simulated machine.
-import server/scenarios { CommandResult, run_command }
+import server/scenarios { CommandResult, read_file, run_command }
 
 fn with_tool(scene: fn()) {
   scenarios.run(main, autostart: false, files: [("taken", "")], scene)
@@ -27,5 +27,20 @@ test "the key is printed only when it's asked for" with scenarios {
     quiz = run_command("-s 3").stdout
     expect not quiz.contains("The key")
     expect run_command("-s 3 --key").stdout.starts_with(quiz + "\nThe key, in solving order\n")
+  })
+}
+
+test "--out saves the pages in a folder, which it makes" with scenarios {
+  with_tool(() => {
+    expect run_command("-n 5 -s 3 --out club/june")
+      == CommandResult { stdout: "Saved quiz-5-3.svg\n" }
+    expect (read_file("club/june/quiz-5-3.svg") else "").contains("5 questions, seed 3")
+  })
+}
+
+test "a folder that can't be made is reported" with scenarios {
+  with_tool(() => {
+    failed = run_command("--out taken")
+    expect failed.exit_code == 1 and failed.stdout == "" and failed.stderr.contains("taken")
   })
 }

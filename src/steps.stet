@@ -45,6 +45,14 @@ pub fn Step.givens(self) -> List<Fact> {
   }
 }
 
+// Returns the question that the argument starts from.
+pub fn Step.first_place(self) -> Place {
+  match @argument {
+    :outright(source) => source.place
+    :no_slack(choice, _) | :impossible(choice, _) | :backfires(choice, _, _) => choice.place
+  }
+}
+
 // Returns the question that the argument ends with. It would be left with no true choice if a
 // finding were wrong.
 pub fn Step.witness(self) -> Place {
