@@ -1,6 +1,7 @@
 import cli
 import io
 import ./key
+import ./key_pages
 import ./maker { QuizSize }
 import ./plain_text
 import ./puzzles { Puzzle }
@@ -13,7 +14,7 @@ data Options {
   questions: QuizSize = 10,  // how many questions
   seed: u64?,                // make the same quiz again (default: a new one)
   key: Bool,                 // print the key after the quiz
-  out: cli.File?,            // save SVG pages in this folder, in place of printing
+  out: cli.File?,            // save the sheet and its key here as SVG, in place of printing
 }
 
 Options is cli.Cli {
@@ -40,6 +41,9 @@ fn run(options: Options) {
 fn save(folder: Path, stem: Str, puzzle: Puzzle, edition: Str) {
   io.make_folders(folder)
   save_page(folder, "{stem}.svg", sheet_page.draw(puzzle, edition))
+  for at, page in key_pages.draw(puzzle, edition) {
+    save_page(folder, if at == 0 { "{stem}-key.svg" } else { "{stem}-key-{at + 1}.svg" }, page)
+  }
 }
 
 fn save_page(folder: Path, name: Str, svg: Str) {

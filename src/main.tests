@@ -33,8 +33,11 @@ test "the key is printed only when it's asked for" with scenarios {
 test "--out saves the pages in a folder, which it makes" with scenarios {
   with_tool(() => {
     expect run_command("-n 5 -s 3 --out club/june")
-      == CommandResult { stdout: "Saved quiz-5-3.svg\n" }
+      == CommandResult { stdout: "Saved quiz-5-3.svg\nSaved quiz-5-3-key.svg\n" }
     expect (read_file("club/june/quiz-5-3.svg") else "").contains("5 questions, seed 3")
+    expect (read_file("club/june/quiz-5-3-key.svg") else "").contains(
+      "The key to 5 questions, seed 3"
+    )
   })
 }
 

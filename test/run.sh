@@ -21,6 +21,12 @@ expect_text() {
 expect_exit 0 "$PROGRAM" --questions 30 --seed 18446744073709551615
 expect_text out Q30
 
+# The largest quiz has a key of several pages, and each page is well-formed XML.
+expect_exit 0 "$PROGRAM" --questions 30 --seed 1 --out pages
+expect_text pages/quiz-30-1.svg Q30
+expect_text pages/quiz-30-1-key-2.svg 'page 2 of'
+python3 -c 'import sys, xml.dom.minidom; [xml.dom.minidom.parse(name) for name in sys.argv[1:]]' pages/*
+
 expect_exit 2 "$PROGRAM" --questions 31
 
 expect_exit 0 "$PROGRAM" --help
