@@ -19,7 +19,8 @@ type Draft { answers: List<Letter>, questions: List<Question>, styles: List<Styl
 
 // The same size and seed always give the same puzzle.
 pub fn make(size: QuizSize, seed: u64) -> Puzzle {
-  var rng = random.new(seed)
+  // With one stream for all sizes, a short quiz would give away the start of a longer one.
+  var rng = random.stream(seed, size)
   loop {
     answers = List.filled_by(size, _ => one_of(edit rng, Letter.all))
     if is_lopsided(answers) { continue }

@@ -41,6 +41,11 @@ test "a seed repeats its puzzle, and another seed doesn't" {
   expect make(10, 7).quiz != make(10, 8).quiz
 }
 
+test "two sizes of one seed have unrelated answers" {
+  seed = u64(each(0..5))
+  expect make(10, seed).answers != make(15, seed).answers[..10]
+}
+
 test "a quiz with no opening deduction is altered until it has one" {
   in_order = [Letter.a, :b, :c, :d, :e]
   questions = List.filled_by(5, place => Question.answer_to((place + 1) % 5, in_order))
