@@ -61,16 +61,12 @@ fn part_of(edit rng: Rng, quiz_size: Size) -> Span {
   Span { start, end: start + size }
 }
 
-fn numbers_in(start: Size, end: Size) -> List<Size> {
-  List.filled_by(end - start, offset => Size(start + offset))
-}
-
 type Drafter { rng: Rng, place: Place, answers: [Letter] }
 
 fn Drafter.own_answer(self) -> Letter { @answers[@place] }
 
 fn Drafter.other_places(self) -> List<Place> {
-  numbers_in(0, @answers.size).filter(place => place != @place)
+  Span { start: 0, end: @answers.size }.places().filter(place => place != @place)
 }
 
 // Puts one of the true options at the hidden answer's letter, and false ones at the other four.
@@ -88,7 +84,7 @@ fn Drafter.arrange<T: Copy>(edit self, options: [T], is_true: fn(T) -> Bool) -> 
 fn Drafter.numbers_around(edit self, truth: Size, span: Span, count: Size) -> List<Size> {
   size = min(count, span.size())
   start = @rng.between(max(span.start, truth - size + 1), min(truth, span.end - size))
-  numbers_in(start, start + size)
+  Span { start, end: start + size }.places()
 }
 
 fn Drafter.locate(edit self, search: Search, sought: Sought) -> Question? {
@@ -126,7 +122,7 @@ fn Drafter.answer_to(edit self) -> Question? {
 fn Drafter.distance(edit self) -> Question? {
   other = one_of(edit @rng, @other_places())
   truth = @own_answer().distance(@answers[other])
-  Question.distance(other, try @arrange(numbers_in(0, letter_count), gap => gap == truth))
+  Question.distance(other, try @arrange([Size(0), 1, 2, 3, 4], gap => gap == truth))
 }
 
 fn Drafter.frequency(edit self) -> Question? {
