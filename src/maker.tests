@@ -2,6 +2,20 @@ import ./board { Board }
 import ./samples { answers_of }
 import ./solver { max_steps_per_answer }
 
+// Returns the most steps that any one answer takes.
+fn longest_wait(puzzle: Puzzle) -> Int {
+  var board = Board.blank(puzzle.quiz.size()), waited = 0, longest = 0
+  for step in puzzle.steps {
+    open = board.open_places()
+    board.learn_all(step.findings)
+    waited += 1
+    longest = max(longest, waited)
+    if board.open_places() != open { waited = 0 }
+  }
+
+  longest
+}
+
 test "any size and seed give a varied puzzle that never takes long to yield its next answer" (
   size: QuizSize,
   seed: u64,
@@ -15,13 +29,11 @@ test "any size and seed give a varied puzzle that never takes long to yield its 
   for place, question in puzzle.quiz.questions { prompts.add(prompt(question, place, size)) }
   expect prompts.size == size
 
-  var board = Board.blank(size), steps_without_answer = 0
-  for step in puzzle.steps {
-    open = board.open_places()
-    board.learn_all(step.findings)
-    steps_without_answer = if board.open_places() == open { steps_without_answer + 1 } else { 0 }
-    expect steps_without_answer < max_steps_per_answer
-  }
+  expect longest_wait(puzzle) <= max_steps_per_answer
+}
+
+test "steps that are left over from one answer don't lengthen the next" {
+  expect longest_wait(make(14, 3918150385486961995)) <= max_steps_per_answer
 }
 
 test "trying every list of answers finds just the hidden one" {

@@ -27,10 +27,14 @@ pub fn solve(quiz: Quiz) -> Attempt {
       board,
     }
 
+    open = board.open_places()
     for step in take route {
       findings = step.findings.filter(finding => not board.knows(finding))
       board.learn_all(findings)
       steps.push(Step { ..step, findings })
+
+      // A step may find more than the route asked of it, and so reach an answer early.
+      if board.open_places() != open { break }
     }
   }
 }
