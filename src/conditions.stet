@@ -17,6 +17,9 @@ fn Condition.absent(span: Span, letters: Letters) -> Condition {
 pub fn Condition.fits(self, quiz_size: Size) -> Bool { @span.start <= @span.end <= quiz_size }
 
 pub fn Condition.holds(self, answers: [Letter]) -> Bool {
+  require @fits(answers.size)
+  claim never panics
+
   tally(answers, @span, @letters) == @count
 }
 

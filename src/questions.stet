@@ -98,6 +98,9 @@ pub fn Question.is_true(self, place: Place, letter: Letter, answers: [Letter]) -
 // Reports whether this question can stand at `place`: it mentions only questions that the quiz has,
 // and a search offers only questions that it covers.
 pub fn Question.fits(self, place: Place, quiz_size: Size) -> Bool {
+  require place < quiz_size
+  claim never panics
+
   match self {
     :locate(search, _, choices) =>
       choices.all(choice => choice is not some(found) or search.span(place, quiz_size).has(found))
