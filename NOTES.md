@@ -14,3 +14,18 @@
 4. Every deduction in the key really follows, and together they reach every answer.
 5. I can always get started: a quiz with no opening deduction is never handed out.
 6. The words on the sheet and in the key mean what the program reasoned about.
+
+## Other rules
+- Every question has five different choices, A to E, in no particular order.
+- Each next answer takes at most 6 deductions. A deduction looks at most one question ahead, as in
+  "if Q1 is A then Q2 is B, and that can't be true".
+- A quiz is thrown away, and another begun, after 400 alterations that bring no new answer.
+- No two questions of a quiz have the same words, and no one kind of question appears more than
+  twice in up to 10 questions, 3 times in up to 20, or 4 times in up to 30.
+- No letter is the answer to more than two fifths of the questions.
+- The limit of 5 questions leaves five to choose among, and 30 are as many as fit on one sheet.
+- Quizzes of different sizes are unrelated, even if they have the same seed.
+- The SVG sheet names the foothold's question, upside down at its foot. The SVG key begins with all
+  the answers, for marking.
+- `--out` always saves the key, with or without `--key`. It makes the folder if it's missing, and
+  replaces only the files of a quiz with the same size and seed.
