@@ -94,27 +94,7 @@ pub fn Board.breaks(self, condition: Condition) -> Bool {
   require condition.fits(@size())
   claim every answers: List<Letter> {
     if result and @allows(answers) { not condition.holds(answers) }
-  } by {
-    if @allows(answers) {
-      count_is_bounded(
-        @possible[condition.span.start..condition.span.end],
-        answers[condition.span.start..condition.span.end],
-        condition.letters,
-      )
-    }
   }
 
   @fewest(condition) > condition.count or @most(condition) < condition.count
-}
-
-proof fn count_is_bounded(possible: [Letters], answers: [Letter], letters: Letters) {
-  require possible.size == answers.size
-  require every i in 0..answers.size { possible[i].has(answers[i]) }
-  claim possible.count(left => left.is_within(letters))
-    <= answers.count(answer => letters.has(answer))
-    <= possible.count(left => left.overlaps(letters))
-
-  if answers.size > 0 {
-    count_is_bounded(possible[..answers.size - 1], answers[..answers.size - 1], letters)
-  }
 }

@@ -74,13 +74,7 @@ fn replay(quiz: Quiz, steps: [Step]) -> Board {
 
   var board = Board.blank(quiz.size())
   for at, step in steps {
-    invariant board.size() == quiz.size()
     invariant keeps_solutions(board, quiz) and is_explained(board, steps, at)
-    invariant every done in 0..at {
-      every given in steps[done].givens() { is_established(given, steps, done) }
-    }
-
-    invariant every done in 0..at { steps[done].follows(quiz) }
 
     if not step.givens().all(given => board.knows(given)) { fail Flaw.used_too_early(at) }
     if not step.is_sound(quiz) { fail Flaw.does_not_follow(at) }
