@@ -38,5 +38,5 @@ choice true from `Question.is_true`.
 
 - That the printed words say the same as that form. test/read_as_english.py reads 180 quizzes and
   keys from their English alone, and checks each choice and each sentence.
-- That the SVG pages hold those words, and that the words fit on the page.
+- That the SVG pages hold those words, and that none run off the foot. Line widths are estimated.
 - That the search always finds a quiz that passes, with varied questions and short deductions.
