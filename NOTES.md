@@ -14,6 +14,7 @@
 4. Every deduction in the key really follows, and together they reach every answer.
 5. I can always get started: a quiz with no opening deduction is never handed out.
 6. The words on the sheet and in the key mean what the program reasoned about.
+7. A size and seed give the same quiz again, in every later version too.
 
 ## Other rules
 - Every question has five different choices, A to E, in no particular order.

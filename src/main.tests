@@ -1,6 +1,8 @@
 // These tests run the real main on a simulated machine.
 import server/scenarios { CommandResult, read_file, run_command }
 
+const first_release: [u8] = embed "golden/quiz-5-3.txt"
+
 fn with_tool(scene: fn()) {
   scenarios.run(main, autostart: false, files: [("taken", "")], scene)
 }
@@ -11,6 +13,13 @@ test "it prints ten questions, and the seed that makes them again" with scenario
     expect printed.stdout.count("(E) ") == 10
     seed = printed.stdout.lines()[1].strip_prefix("10 questions, seed ") else panic("no seed")
     expect run_command("--seed {seed}") == CommandResult { stdout: printed.stdout }
+  })
+}
+
+// test/same_quiz_again.py pins many more quizzes, but this one shows what changed.
+test "a size and seed give the quiz and key that they always have" with scenarios {
+  with_tool(() => {
+    expect run_command("-n 5 -s 3 --key") == CommandResult { stdout: first_release.utf8_lossy() }
   })
 }
 
