@@ -22,7 +22,8 @@
   "if Q1 is A then Q2 is B, and that can't be true".
 - A quiz is thrown away, and another begun, after 400 alterations that bring no new answer.
 - No two questions of a quiz have the same words, and no one kind of question appears more than
-  twice in up to 10 questions, 3 times in up to 20, or 4 times in up to 30.
+  twice in up to 10 questions, 3 times in up to 20, or 4 times in up to 30. There are 13 kinds, as
+  `Style` in src/drafting.stet lists them: "the first B" and "the first vowel" are different kinds.
 - No letter is the answer to more than two fifths of the questions.
 - The limit of 5 questions leaves five to choose among, and 30 are as many as fit on one sheet.
 - Quizzes of different sizes are unrelated, even if they have the same seed.

@@ -19,6 +19,13 @@ type Draft { answers: List<Letter>, questions: List<Question>, styles: List<Styl
 
 // The same size and seed always give the same puzzle.
 pub fn make(size: QuizSize, seed: u64) -> Puzzle {
+  claim result.quiz.size() == size
+
+  // No letter is the answer to more than two fifths of the questions.
+  claim every letter: Letter {
+    5 * result.answers.count(answer => answer == letter) <= 2 * size
+  }
+
   // With one stream for all sizes, a short quiz would give away the start of a longer one.
   var rng = random.stream(seed, size)
   loop {

@@ -1,6 +1,41 @@
 import ./board { Board }
 import ./samples { answers_of }
-import ./solver { max_steps_per_answer }
+
+// The limits in these tests are from NOTES.md, and not the code's constants, which could drift.
+const most_deductions_per_answer = 6
+
+table most_of_a_kind(size: QuizSize) -> Int {
+  5..=10  => 2
+  11..=20 => 3
+  else    => 4
+}
+
+// Tells a question's kind from the question, and not from the style that the maker noted for it.
+fn kind_of(question: Question, quiz_size: Size) -> Style {
+  match question {
+    :locate(:first | :last, :letter(_), _) => :first_or_last_letter
+    :locate(:next | :previous, :letter(_), _) => :nearest_letter
+    :locate(_, :vowel, _) => :find_vowel
+    :locate(_, :own_answer, _) => :find_match
+    :count(span, :letter(_), _) => if span.size() == quiz_size {
+      :count_letter
+    } else {
+      :count_in_part
+    }
+    :count(_, :vowel, _) => :count_vowels
+    :count(_, :own_answer, _) => :count_matches
+    :pick(:letter(_) | :vowel, _) => :pick_letter
+    :pick(:own_answer, _) => :pick_match
+    :answer_to(_, _) => :answer_to
+    :distance(_, _) => :distance
+    :frequency(_, _) => :frequency
+  }
+}
+
+fn most_alike(quiz: Quiz) -> Int {
+  kinds = quiz.questions.map(question => kind_of(question, quiz.size()))
+  Style.all.map(kind => kinds.count(other => other == kind)).max() else panic("there are no kinds")
+}
 
 // Returns the most steps that any one answer takes.
 fn longest_wait(puzzle: Puzzle) -> Int {
@@ -28,12 +63,20 @@ test "any size and seed give a varied puzzle that never takes long to yield its 
   var prompts = Set<Text>()
   for place, question in puzzle.quiz.questions { prompts.add(prompt(question, place, size)) }
   expect prompts.size == size
+  expect most_alike(puzzle.quiz) <= most_of_a_kind(size)
 
-  expect longest_wait(puzzle) <= max_steps_per_answer
+  expect longest_wait(puzzle) <= most_deductions_per_answer
+}
+
+test "one kind of question appears as often as its limit allows, and no more" {
+  set_time_limit(120s)
+  size = QuizSize(each(5, 10, 11, 20, 21, 30))
+  expect List.filled_by(5, seed => most_alike(make(size, u64(seed)).quiz)).max()
+    == most_of_a_kind(size)
 }
 
 test "steps that are left over from one answer don't lengthen the next" {
-  expect longest_wait(make(14, 3918150385486961995)) <= max_steps_per_answer
+  expect longest_wait(make(14, 3918150385486961995)) <= most_deductions_per_answer
 }
 
 test "trying every list of answers finds just the hidden one" {
