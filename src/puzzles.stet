@@ -15,18 +15,26 @@ pub type Puzzle {
     if @quiz.is_consistent(other) { other == @answers }
   }
   // Under it, each question has exactly one true choice.
-  claim has_one_true_choice_each(@quiz, @answers)
-  // No step uses anything before it's established, and each follows from what it uses.
+  claim every place, question in @quiz.questions {
+    every letter: Letter {
+      question.is_true(place, letter, @answers) == (letter == @answers[place])
+    }
+  }
+  // No step uses anything before it's established.
   claim every at, step in @steps {
     every given in step.givens() { is_established(given, @steps, at) }
   }
+  // Each follows from what it uses and the questions that it quotes, without the rest of the quiz.
   claim every step in @steps { step.follows(@quiz) }
   // The steps reach every answer.
   claim every place, answer in @answers {
     is_established(Fact { place, letters: Letters.only(answer) }, @steps, @steps.size)
   }
-  // There's an opening deduction.
-  claim @steps.size > 0 and is_opening(@steps[0])
+  // The first step crosses out a choice with nothing known.
+  claim @steps.size > 0 and @steps[0].givens().is_empty()
+  claim any finding in @steps[0].findings {
+    any letter: Letter { not finding.letters.has(letter) }
+  }
 
 // Each letter that `fact` leaves out has been crossed out by one of the first `count` steps.
 spec fn is_established(fact: Fact, steps: [Step], count: Int) -> Bool {
@@ -40,12 +48,12 @@ spec fn is_crossed_out(place: Place, letter: Letter, steps: [Step], count: Int) 
 }
 
 // Reports whether a step crosses something out with nothing to go on.
-pub fn is_opening(step: Step) -> Bool {
+fn is_opening(step: Step) -> Bool {
   step.givens().is_empty() and step.findings.any(finding => finding.letters != Letters.full())
 }
 
 // Reports whether each question's answer is a true choice, and its only one.
-pub fn has_one_true_choice_each(quiz: Quiz, answers: [Letter]) -> Bool {
+fn has_one_true_choice_each(quiz: Quiz, answers: [Letter]) -> Bool {
   answers.size == quiz.size() and every place in 0..quiz.size() {
     Letter.all.all(
       letter => quiz.questions[place].is_true(place, letter, answers) == (letter == answers[place])

@@ -116,6 +116,13 @@ pub data Quiz { questions: List<Question> }
 
 pub fn Quiz.size(self) -> Size { @questions.size }
 
+// `answers` is a whole list that gets the question at `place` right, and perhaps no other.
+pub spec fn Quiz.is_right_at(self, place: Place, answers: [Letter]) -> Bool {
+  answers.size == @size()
+    and place < @size()
+    and @questions[place].is_true(place, answers[place], answers)
+}
+
 // Reports whether `answers` gets every question right.
 pub fn Quiz.is_consistent(self, answers: [Letter]) -> Bool {
   claim never panics

@@ -67,7 +67,7 @@ pub fn Step.witness(self) -> Place {
 fn is_false(quiz: Quiz, board: Board, choice: Choice) -> Bool {
   require board.size() == quiz.size() and choice.place < quiz.size()
   claim every answers: List<Letter> {
-    if result and quiz.is_consistent(answers) and board.allows(answers) {
+    if result and quiz.is_right_at(choice.place, answers) and board.allows(answers) {
       answers[choice.place] != choice.letter
     }
   }
@@ -75,11 +75,11 @@ fn is_false(quiz: Quiz, board: Board, choice: Choice) -> Bool {
   conditions_of(quiz, choice.place, choice.letter).any(condition => board.breaks(condition))
 }
 
-// Reports whether two choices can't both be right.
-fn clash(quiz: Quiz, board: Board, first: Choice, second: Choice) -> Bool {
+// Reports whether two choices can't both be right, going only by the questions that `step` quotes.
+fn clash(quiz: Quiz, board: Board, step: Step, first: Choice, second: Choice) -> Bool {
   require board.size() == quiz.size() and first.place < quiz.size() and second.place < quiz.size()
   claim every answers: List<Letter> {
-    if result and quiz.is_consistent(answers) and board.allows(answers) {
+    if result and step.quotes_are_right(quiz, answers) and board.allows(answers) {
       answers[first.place] != first.letter or answers[second.place] != second.letter
     }
   }
@@ -89,30 +89,42 @@ fn clash(quiz: Quiz, board: Board, first: Choice, second: Choice) -> Bool {
   supposed.learn(second.fact())
   supposed.possible[first.place].is_empty()
     or supposed.possible[second.place].is_empty()
-    or is_false(quiz, supposed, first)
-    or is_false(quiz, supposed, second)
+    or (first.place == step.first_place() and is_false(quiz, supposed, first))
+    or (second.place == step.witness() and is_false(quiz, supposed, second))
 }
 
-// Reports whether every letter that `finding` crosses out clashes with every choice of `witness`.
-fn is_supported(quiz: Quiz, board: Board, witness: Place, finding: Fact) -> Bool {
-  require board.size() == quiz.size() and witness < quiz.size() and finding.place < quiz.size()
+// Reports whether every letter that `finding` crosses out clashes with every choice of the witness.
+fn is_supported(quiz: Quiz, board: Board, step: Step, finding: Fact) -> Bool {
+  require board.size() == quiz.size()
+    and step.witness() < quiz.size()
+    and finding.place < quiz.size()
   claim every answers: List<Letter> {
-    if result and quiz.is_consistent(answers) and board.allows(answers) { finding.holds(answers) }
+    if result and step.quotes_are_right(quiz, answers) and board.allows(answers) {
+      finding.holds(answers)
+    }
   }
 
   Letter.all.all(letter => {
     crossed_out = Choice { place: finding.place, letter }
-    finding.letters.has(letter) or Letter.all.all(other => clash(quiz, board, crossed_out, Choice {
-      place: witness,
-      letter: other,
-    }))
+    finding.letters.has(letter)
+      or Letter.all.all(other => clash(quiz, board, step, crossed_out, Choice {
+        place: step.witness(),
+        letter: other,
+      }))
   })
 }
 
-// Every list that gets the quiz right and agrees with the step's givens agrees with its findings.
+// `answers` gets right the one or two questions that the step quotes.
+spec fn Step.quotes_are_right(self, quiz: Quiz, answers: [Letter]) -> Bool {
+  quiz.is_right_at(@first_place(), answers) and quiz.is_right_at(@witness(), answers)
+}
+
+// The findings hold of every list that agrees with the givens and gets the quoted questions right,
+// however wrong it gets the others. Only one list gets them all right, so to speak of just that one
+// would let any true finding "follow" from nothing.
 pub spec fn Step.follows(self, quiz: Quiz) -> Bool {
   every answers: List<Letter> {
-    if quiz.is_consistent(answers) and every given in @givens() { given.holds(answers) } {
+    if @quotes_are_right(quiz, answers) and every given in @givens() { given.holds(answers) } {
       every finding in @findings { finding.holds(answers) }
     }
   }
@@ -121,8 +133,11 @@ pub spec fn Step.follows(self, quiz: Quiz) -> Bool {
 // Checks the step on a board that holds its givens and nothing else, so it can't lean on anything
 // that it doesn't cite.
 pub fn Step.is_sound(self, quiz: Quiz) -> Bool {
-  claim if result { @follows(quiz) }
+  claim if result {
+    @first_place() < quiz.size() and @witness() < quiz.size() and @follows(quiz)
+  }
 
+  if @first_place() >= quiz.size() or @witness() >= quiz.size() { return false }
   board = Board.knowing(quiz.size(), @givens())
-  @findings.all(finding => is_supported(quiz, board, @witness(), finding))
+  @findings.all(finding => is_supported(quiz, board, self, finding))
 }

@@ -32,6 +32,12 @@ test "a true finding is refused if the step doesn't cite what it rests on" {
   expect not is_sound(:impossible(two, evidence(two, :excluded, [])), [fact(2, "ABCD")])
 }
 
+test "a step can't lean on a question that it doesn't quote" {
+  // Q3's own words rule out its A, but a reader who is sent to Q1 wouldn't see that.
+  expect not is_sound(:outright(fact(0, "ABCDE")), [fact(2, "BCDE")])
+  expect not is_sound(:outright(fact(0, "ABCDE")), [fact(0, "C"), fact(1, "A"), fact(2, "D")])
+}
+
 test "a count that's been reached leaves no room for more" {
   one = choice(2, :d)
   argument: Argument = :no_slack(one, evidence(one, :counted, [fact(1, "A")]))
