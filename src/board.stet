@@ -10,6 +10,10 @@ pub spec fn Fact.holds(self, answers: [Letter]) -> Bool {
   @place < answers.size and @letters.has(answers[@place])
 }
 
+pub fn Fact.implies(self, other: Fact) -> Bool {
+  @place == other.place and @letters.is_within(other.letters)
+}
+
 pub spec fn crosses_out(findings: [Fact], place: Place, letter: Letter) -> Bool {
   any finding in findings { finding.place == place and not finding.letters.has(letter) }
 }

@@ -4,7 +4,18 @@ import ./board { Board, Fact }
 import ./conditions { Condition, conditions_of }
 import ./letters { Letter, Letters }
 import ./questions { Place, Quiz }
-import ./steps { Choice, Evidence, Side, Step }
+import ./steps { Choice, Evidence, Step }
+
+// Whether some questions are sure to count toward a condition, or sure not to.
+type Side = counted | excluded
+
+// Returns the letters that put a question on this side of a condition.
+fn Side.letters(self, condition: Condition) -> Letters {
+  match self {
+    :counted => condition.letters
+    :excluded => condition.letters.complement()
+  }
+}
 
 // Returns the steps that would cross something new off the board, with the plainer kinds first.
 pub fn available_steps(quiz: Quiz, board: Board) -> List<Step> {
@@ -86,7 +97,13 @@ fn no_slack(quiz: Quiz, board: Board, choice: Choice) -> Step? {
       }
     }
 
-    return Step { argument: :no_slack(choice, Evidence { condition, side, known }), findings }
+    evidence: Evidence = if side is :counted {
+      :listed(known)
+    } else {
+      candidates(condition, known)
+    }
+
+    return Step { argument: :no_slack(choice, evidence), findings }
   }
 
   none
@@ -121,6 +138,8 @@ fn evidence_against(quiz: Quiz, board: Board, choice: Choice, supposed: [Choice]
   // A search's last condition is that it passed no match, which often rules out several choices.
   conditions = conditions_of(quiz, choice.place, choice.letter)
   condition = try conditions.last_where(condition => trial.breaks(condition))
+  if condition.letters.is_empty() { return Evidence.no_such_letter }
+
   side: Side = if trial.fewest(condition) > condition.count { :counted } else { :excluded }
   on_side = facts_on_side(trial, condition, side)
   var known = on_side.filter(fact => not supposed.any(guess => guess.place == fact.place))
@@ -128,7 +147,7 @@ fn evidence_against(quiz: Quiz, board: Board, choice: Choice, supposed: [Choice]
   // Cite as little as will do, except that a count reads best with all that's known about it.
   needed = 1
     + if side is :counted { condition.count } else { condition.span.size() - condition.count }
-  if on_side.size - known.size >= needed or condition.letters.is_empty() {
+  if on_side.size - known.size >= needed {
     known.clear()
   } else if condition.span.size() == 1 and board.answer(condition.span.start) is some(letter) {
     known = [Choice { place: condition.span.start, letter }.fact()]
@@ -136,7 +155,21 @@ fn evidence_against(quiz: Quiz, board: Board, choice: Choice, supposed: [Choice]
     known.truncate(1)
   }
 
-  Evidence { condition, side, known }
+  for guess in supposed {
+    if on_side.any(fact => fact.place == guess.place) { known.push(guess.fact()) }
+  }
+
+  if side is :excluded and condition.count < condition.span.size() {
+    return candidates(condition, known)
+  }
+
+  Evidence.listed(known)
+}
+
+// Names the questions that could still count toward a condition, once the `excluded` ones can't.
+fn candidates(condition: Condition, excluded: [Fact]) -> Evidence {
+  places = condition.span.places().filter(place => not excluded.any(fact => fact.place == place))
+  :candidates(condition.span, condition.letters, places)
 }
 
 // Returns a fact for each question in the condition's span that's sure to be on that side of it.

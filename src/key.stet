@@ -1,11 +1,12 @@
 // Turns a puzzle's steps into a key, which has a section for each answer in solving order.
 import ./board { Board, Fact }
+import ./conditions { conditions_of }
 import ./letters { Letters }
 import ./phrases {
   either, fact_clauses, letters_label, places_label, series, span_label, statement,
 }
 import ./puzzles { Puzzle }
-import ./questions { Quiz }
+import ./questions { Place, Quiz, Span }
 import ./steps { Choice, Evidence, Step }
 import ./wording { question_label }
 
@@ -40,7 +41,7 @@ pub fn sections(puzzle: Puzzle) -> List<Section> {
 }
 
 // Choices of one question that fail for a like reason, and so can share a paragraph.
-type Rejection { choices: List<Choice>, evidence: Evidence }
+type Rejection { choices: List<Choice>, evidence: Evidence, is_about_named: Bool }
 
 fn paragraphs_for(quiz: Quiz, steps: [Step]) -> List<Text> {
   var paragraphs = List<Text>()
@@ -66,23 +67,28 @@ fn paragraphs_for(quiz: Quiz, steps: [Step]) -> List<Text> {
 }
 
 fn add_rejection(edit rejections: List<Rejection>, quiz: Quiz, choice: Choice, evidence: Evidence) {
+  is_about_named = contradicts_named_answer(quiz, choice, evidence)
   for edit earlier in rejections {
-    is_same =
-      objection(quiz, evidence, [choice]) == objection(quiz, earlier.evidence, earlier.choices[..1])
-    if is_same or (names_one_answer(evidence) and names_one_answer(earlier.evidence)) {
-      earlier.choices.push(choice)
-      if not is_same { earlier.evidence.known.extend(evidence.known) }
-      return
+    if evidence != earlier.evidence {
+      if not is_about_named or not earlier.is_about_named { continue }
+      earlier.evidence = :listed(earlier.evidence.facts() + evidence.facts())
     }
+
+    earlier.choices.push(choice)
+    return
   }
 
-  rejections.push(Rejection { choices: [choice], evidence })
+  rejections.push(Rejection { choices: [choice], evidence, is_about_named })
 }
 
-fn names_one_answer(evidence: Evidence) -> Bool {
-  evidence.condition.span.size() == 1
-    and evidence.side is :excluded
-    and not evidence.known.is_empty()
+// Reports whether the choice names another question's answer, and it's known to be something else.
+fn contradicts_named_answer(quiz: Quiz, choice: Choice, evidence: Evidence) -> Bool {
+  :listed([fact]) = evidence else return false
+  fact.place != choice.place
+    and conditions_of(quiz, choice.place, choice.letter).any(
+      condition => condition.span == Span.only(fact.place)
+        and not condition.letters.overlaps(fact.letters)
+    )
 }
 
 fn outright(quiz: Quiz, source: Fact, findings: [Fact]) -> Text {
@@ -106,12 +112,7 @@ fn outright(quiz: Quiz, source: Fact, findings: [Fact]) -> Text {
 }
 
 fn no_slack(quiz: Quiz, choice: Choice, evidence: Evidence, findings: [Fact]) -> Text {
-  reason = match evidence.side {
-    :counted => conclusion(evidence.known)
-    :excluded => candidates(quiz, evidence, [])
-  }
-
-  "{is_choice(choice)}, which says that {said_by(quiz, choice)}. We know that {reason}. So {conclusion(findings)}."
+  "{is_choice(choice)}, which says that {said_by(quiz, choice)}. We know that {cited(quiz, evidence, [])}. So {conclusion(findings)}."
 }
 
 fn rejected(quiz: Quiz, rejection: Rejection) -> Text {
@@ -119,11 +120,11 @@ fn rejected(quiz: Quiz, rejection: Rejection) -> Text {
   letters = Letters.matching(letter => rejection.choices.any(choice => choice.letter == letter))
   label = question_label(first.place)
   "If {label} is {either(letters)}, then {statement(quiz, first.place, letters)}. "
-    + "But {objection(quiz, rejection.evidence, [first])}. So {label} is not {either(letters)}."
+    + "But {cited(quiz, rejection.evidence, [first])}. So {label} is not {either(letters)}."
 }
 
 fn backfire(quiz: Quiz, choice: Choice, forced: Choice, evidence: Evidence) -> Text {
-  "{supposition(quiz, choice)} {supposition(quiz, forced)} But {objection(quiz, evidence, [choice, forced])}. "
+  "{supposition(quiz, choice)} {supposition(quiz, forced)} But {cited(quiz, evidence, [choice, forced])}. "
     + "So {question_label(choice.place)} is not {choice.letter.text}."
 }
 
@@ -145,26 +146,21 @@ fn joined(clauses: [Text]) -> Text {
   "{clauses[..clauses.size - 1].join(", ")}, and {clauses[clauses.size - 1]}"
 }
 
-// Says why a condition can't be met, if the `supposed` choices are right.
-fn objection(quiz: Quiz, evidence: Evidence, supposed: [Choice]) -> Text {
-  condition = evidence.condition
-  if condition.letters.is_empty() { return "there is no such letter" }
-
-  letters = evidence.side.letters(condition)
-  guesses = supposed.filter(guess => condition.span.has(guess.place) and letters.has(guess.letter))
-  if evidence.side is :excluded and condition.count < condition.span.size() {
-    return (if guesses.is_empty() { "" } else { "then " }) + candidates(quiz, evidence, guesses)
+// Puts evidence into words, in an argument that takes the `supposed` choices to be right.
+fn cited(quiz: Quiz, evidence: Evidence, supposed: [Choice]) -> Text {
+  would_be = evidence.facts().filter(fact => supposed.any(guess => guess.place == fact.place))
+  match evidence {
+    :listed(facts) => joined(
+      fact_clauses(facts.filter(fact => not would_be.has(fact)))
+        + would_be.map(fact => "{question_label(fact.place)} would be {either(fact.letters)}")
+    )
+    :candidates(span, letters, places) =>
+      (if would_be.is_empty() { "" } else { "then " }) + candidates(quiz, span, letters, places)
+    :no_such_letter => "there is no such letter"
   }
-
-  would_be = guesses.map(guess => "{question_label(guess.place)} would be {guess.letter.text}")
-  joined(fact_clauses(evidence.known) + would_be)
 }
 
-// Names the questions that could still count toward a condition, as in "only Q2 could be B".
-fn candidates(quiz: Quiz, evidence: Evidence, guesses: [Choice]) -> Text {
-  span = evidence.condition.span
-  excluded = evidence.known.map(fact => fact.place) + guesses.map(guess => guess.place)
-  places = span.places().filter(place => not excluded.has(place))
+fn candidates(quiz: Quiz, span: Span, letters: Letters, places: [Place]) -> Text {
   subject = if not places.is_empty() {
     "only {places_label(places)}"
   } else if span.size() == quiz.size() {
@@ -173,5 +169,5 @@ fn candidates(quiz: Quiz, evidence: Evidence, guesses: [Choice]) -> Text {
     "none of {span_label(span)}"
   }
 
-  "{subject} could be {letters_label(evidence.condition.letters, places.size > 1)}"
+  "{subject} could be {letters_label(letters, places.size > 1)}"
 }

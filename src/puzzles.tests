@@ -1,26 +1,19 @@
-import ./conditions { conditions_of }
 import ./samples { answers_of, fact, small_quiz }
 import ./steps { Choice, Evidence }
-
-fn evidence(choice: Choice, known: [Fact]) -> Evidence {
-  Evidence {
-    condition: conditions_of(small_quiz(), choice.place, choice.letter)[0],
-    side: :excluded,
-    known,
-  }
-}
 
 fn backfire(letter: Letter, forced_letter: Letter) -> Step {
   forced = Choice { place: 1, letter: forced_letter }
   Step {
-    argument: :backfires(Choice { place: 0, letter }, forced, evidence(forced, [])),
+    argument: :backfires(Choice { place: 0, letter }, forced, :listed([
+      Choice { place: 0, letter }.fact(),
+    ])),
     findings: [Fact { place: 0, letters: Letters.only(letter).complement() }],
   }
 }
 
 // Solves the small quiz by hand.
 fn solution() -> List<Step> {
-  counted = evidence(Choice { place: 2, letter: :e }, [fact(0, "C"), fact(1, "A")])
+  counted: Evidence = :listed([fact(0, "C"), fact(1, "A")])
   [
     backfire(:a, :b),
     backfire(:b, :c),

@@ -1,26 +1,39 @@
 // One deduction, and the check that it follows from the facts that it cites.
 import ./board { Board, Fact }
-import ./conditions { Condition, conditions_of }
+import ./conditions { conditions_of }
 import ./letters { Letter, Letters }
-import ./questions { Place, Quiz }
+import ./questions { Place, Quiz, Span }
 
 pub data Choice { place: Place, letter: Letter }
 
 pub fn Choice.fact(self) -> Fact { Fact { place: @place, letters: Letters.only(@letter) } }
 
-// Whether some questions are sure to count toward a condition, or sure not to.
-pub type Side = counted | excluded
+// What a step points to. The key has a form of words for each case, and adds nothing to it.
+pub type Evidence =
+  // "Q1 is B, and Q3 would be A."
+  | listed(facts: List<Fact>)
+  // "Only Q2 and Q5 could be B", of the questions in `span`.
+  | candidates(span: Span, letters: Letters, places: List<Place>)
+  // "There is no such letter", as none is 4 letters from C.
+  | no_such_letter
 
-// Returns the letters that put a question on this side of a condition.
-pub fn Side.letters(self, condition: Condition) -> Letters {
+// Returns all that the evidence asserts about the answers.
+pub fn Evidence.facts(self) -> List<Fact> {
+  claim never panics
+
   match self {
-    :counted => condition.letters
-    :excluded => condition.letters.complement()
+    :listed(facts) => facts
+    :candidates(span, letters, places) => {
+      var facts = List<Fact>()
+      for place in span.start..span.end {
+        if not places.has(place) { facts.push(Fact { place, letters: letters.complement() }) }
+      }
+
+      facts
+    }
+    :no_such_letter => []
   }
 }
-
-// What's known about the questions that a condition counts.
-pub data Evidence { condition: Condition, side: Side, known: List<Fact> }
 
 pub type Argument =
   // One of these choices of a question is right, and they all have the same consequence.
@@ -34,14 +47,17 @@ pub type Argument =
 
 pub data Step { argument: Argument, findings: List<Fact> }
 
-// Returns all that the step takes as already established.
+// Returns all that the step takes as already established, which leaves out what it only supposes.
 pub fn Step.givens(self) -> List<Fact> {
   claim never panics
 
   match @argument {
     :outright(source) => if source.letters == Letters.full() { [] } else { [source] }
-    :no_slack(choice, evidence) => [choice.fact()] + evidence.known
-    :impossible(_, evidence) | :backfires(_, _, evidence) => evidence.known
+    :no_slack(choice, evidence) => [choice.fact()] + evidence.facts()
+    :impossible(choice, evidence) =>
+      evidence.facts().filter(fact => not choice.fact().implies(fact))
+    :backfires(choice, forced, evidence) => evidence.facts()
+      .filter(fact => not choice.fact().implies(fact) and not forced.fact().implies(fact))
   }
 }
 

@@ -1,10 +1,8 @@
 import ./samples { fact, letters_of, small_quiz }
 
-fn choice(place: Place, letter: Letter) -> Choice { Choice { place, letter } }
+const whole = Span { start: 0, end: 3 }
 
-fn evidence(about: Choice, side: Side, known: [Fact]) -> Evidence {
-  Evidence { condition: conditions_of(small_quiz(), about.place, about.letter)[0], side, known }
-}
+fn choice(place: Place, letter: Letter) -> Choice { Choice { place, letter } }
 
 fn is_sound(argument: Argument, findings: [Fact]) -> Bool {
   Step { argument, findings }.is_sound(small_quiz())
@@ -18,18 +16,18 @@ test "a question's remaining choices limit another, but no further than they say
 
 test "a choice can be crossed out with nothing known" {
   no_a = choice(2, :a)
-  expect is_sound(:impossible(no_a, evidence(no_a, :counted, [])), [fact(2, "BCDE")])
+  expect is_sound(:impossible(no_a, :listed([fact(2, "A")])), [fact(2, "BCDE")])
 
   forced = choice(1, :b)
-  expect is_sound(:backfires(choice(0, :a), forced, evidence(forced, :excluded, [])), [
-    fact(0, "BCDE"),
-  ])
+  expect is_sound(:backfires(choice(0, :a), forced, :listed([fact(0, "A")])), [fact(0, "BCDE")])
 }
 
 test "a true finding is refused if the step doesn't cite what it rests on" {
   two = choice(2, :e)
-  expect is_sound(:impossible(two, evidence(two, :excluded, [fact(0, "BCDE")])), [fact(2, "ABCD")])
-  expect not is_sound(:impossible(two, evidence(two, :excluded, [])), [fact(2, "ABCD")])
+  expect is_sound(:impossible(two, :candidates(whole, letters_of("A"), [1])), [fact(2, "ABCD")])
+  expect not is_sound(:impossible(two, :candidates(whole, letters_of("A"), [0, 1])), [
+    fact(2, "ABCD"),
+  ])
 }
 
 test "a step can't lean on a question that it doesn't quote" {
@@ -40,8 +38,20 @@ test "a step can't lean on a question that it doesn't quote" {
 
 test "a count that's been reached leaves no room for more" {
   one = choice(2, :d)
-  argument: Argument = :no_slack(one, evidence(one, :counted, [fact(1, "A")]))
+  argument: Argument = :no_slack(one, :listed([fact(1, "A")]))
   expect is_sound(argument, [fact(0, "BCDE")])
   expect not is_sound(argument, [fact(0, "A")])
   expect Step { argument, findings: [] }.givens() == [fact(2, "D"), fact(1, "A")]
+}
+
+test "a step's givens are what its evidence asserts, less what it only supposes" {
+  listed: Evidence = :listed([fact(2, "AE"), fact(0, "A"), fact(1, "C")])
+  expect Step { argument: :backfires(choice(0, :a), choice(1, :b), listed), findings: [] }.givens()
+    == [fact(2, "AE"), fact(1, "C")]
+
+  only_q2: Evidence = :candidates(whole, letters_of("A"), [1])
+  expect Step { argument: :impossible(choice(2, :e), only_q2), findings: [] }.givens()
+    == [fact(0, "BCDE")]
+  expect Step { argument: :impossible(choice(2, :a), only_q2), findings: [] }.givens()
+    == [fact(0, "BCDE"), fact(2, "BCDE")]
 }
