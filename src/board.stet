@@ -10,6 +10,8 @@ pub spec fn Fact.holds(self, answers: [Letter]) -> Bool {
   @place < answers.size and @letters.has(answers[@place])
 }
 
+pub fn Fact.negation(self) -> Fact { Fact { place: @place, letters: @letters.complement() } }
+
 pub fn Fact.implies(self, other: Fact) -> Bool {
   @place == other.place and @letters.is_within(other.letters)
 }

@@ -111,7 +111,7 @@ fn no_slack(quiz: Quiz, board: Board, choice: Choice) -> Step? {
 
 fn impossible(quiz: Quiz, board: Board, choice: Choice) -> Step? {
   evidence = try evidence_against(quiz, board, choice, [choice])
-  Step { argument: :impossible(choice, evidence), findings: [crossing_out(choice)] }
+  Step { argument: :impossible(choice.fact(), evidence), findings: [choice.fact().negation()] }
 }
 
 // Looks one question ahead: a choice may name another question's answer, which then can't be true.
@@ -123,11 +123,7 @@ fn backfires(quiz: Quiz, board: Board, choice: Choice) -> Step? {
   if forced.place == choice.place { return none }
 
   evidence = try evidence_against(quiz, board, forced, [choice, forced])
-  Step { argument: :backfires(choice, forced, evidence), findings: [crossing_out(choice)] }
-}
-
-fn crossing_out(choice: Choice) -> Fact {
-  Fact { place: choice.place, letters: Letters.only(choice.letter).complement() }
+  Step { argument: :backfires(choice, forced, evidence), findings: [choice.fact().negation()] }
 }
 
 // Finds why `choice` couldn't be true if the `supposed` choices were right.

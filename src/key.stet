@@ -1,6 +1,5 @@
 // Turns a puzzle's steps into a key, which has a section for each answer in solving order.
 import ./board { Board, Fact }
-import ./conditions { conditions_of }
 import ./letters { Letters }
 import ./phrases {
   either, fact_clauses, letters_label, places_label, series, span_label, statement,
@@ -26,8 +25,8 @@ pub fn sections(puzzle: Puzzle) -> List<Section> {
     answers = open.filter_map(place => board.answer(place).map(letter => Choice { place, letter }))
     if answers.is_empty() { continue }
 
-    var paragraphs = paragraphs_for(puzzle.quiz, puzzle.steps[start..at + 1])
-    by_elimination = answers.filter(answer => not step.findings.has(answer.fact()))
+    var paragraphs = puzzle.steps[start..at + 1].map(taken => paragraph(puzzle.quiz, taken))
+    by_elimination = answers.filter(answer => not announces(step, answer))
     if not by_elimination.is_empty() {
       left = by_elimination.map(answer => "{answer.letter.text} for {question_label(answer.place)}")
       paragraphs[paragraphs.size - 1] += " That leaves {series(left, "and")}."
@@ -40,55 +39,18 @@ pub fn sections(puzzle: Puzzle) -> List<Section> {
   done
 }
 
-// Choices of one question that fail for a like reason, and so can share a paragraph.
-type Rejection { choices: List<Choice>, evidence: Evidence, is_about_named: Bool }
-
-fn paragraphs_for(quiz: Quiz, steps: [Step]) -> List<Text> {
-  var paragraphs = List<Text>()
-
-  // No step of a run cites another, since none cites its own question. So they can be regrouped.
-  for run in steps.chunks_by(step => (step.witness(), step.argument is :impossible(_, _))) {
-    var rejections = List<Rejection>()
-    for step in run {
-      match step.argument {
-        :outright(source) => paragraphs.push(outright(quiz, source, step.findings))
-        :no_slack(choice, evidence) =>
-          paragraphs.push(no_slack(quiz, choice, evidence, step.findings))
-        :backfires(choice, forced, evidence) =>
-          paragraphs.push(backfire(quiz, choice, forced, evidence))
-        :impossible(choice, evidence) => add_rejection(edit rejections, quiz, choice, evidence)
-      }
-    }
-
-    for rejection in rejections { paragraphs.push(rejected(quiz, rejection)) }
-  }
-
-  paragraphs
+// Reports whether the step's own words give this answer, and don't just cross out the others.
+fn announces(step: Step, answer: Choice) -> Bool {
+  step.argument is not :impossible(_, _) and step.findings.has(answer.fact())
 }
 
-fn add_rejection(edit rejections: List<Rejection>, quiz: Quiz, choice: Choice, evidence: Evidence) {
-  is_about_named = contradicts_named_answer(quiz, choice, evidence)
-  for edit earlier in rejections {
-    if evidence != earlier.evidence {
-      if not is_about_named or not earlier.is_about_named { continue }
-      earlier.evidence = :listed(earlier.evidence.facts() + evidence.facts())
-    }
-
-    earlier.choices.push(choice)
-    return
+fn paragraph(quiz: Quiz, step: Step) -> Text {
+  match step.argument {
+    :outright(source) => outright(quiz, source, step.findings)
+    :no_slack(choice, evidence) => no_slack(quiz, choice, evidence, step.findings)
+    :impossible(choices, evidence) => rejection(quiz, choices, evidence)
+    :backfires(choice, forced, evidence) => backfire(quiz, choice, forced, evidence)
   }
-
-  rejections.push(Rejection { choices: [choice], evidence, is_about_named })
-}
-
-// Reports whether the choice names another question's answer, and it's known to be something else.
-fn contradicts_named_answer(quiz: Quiz, choice: Choice, evidence: Evidence) -> Bool {
-  :listed([fact]) = evidence else return false
-  fact.place != choice.place
-    and conditions_of(quiz, choice.place, choice.letter).any(
-      condition => condition.span == Span.only(fact.place)
-        and not condition.letters.overlaps(fact.letters)
-    )
 }
 
 fn outright(quiz: Quiz, source: Fact, findings: [Fact]) -> Text {
@@ -115,16 +77,15 @@ fn no_slack(quiz: Quiz, choice: Choice, evidence: Evidence, findings: [Fact]) ->
   "{is_choice(choice)}, which says that {said_by(quiz, choice)}. We know that {cited(quiz, evidence, [])}. So {conclusion(findings)}."
 }
 
-fn rejected(quiz: Quiz, rejection: Rejection) -> Text {
-  first = rejection.choices[0]
-  letters = Letters.matching(letter => rejection.choices.any(choice => choice.letter == letter))
-  label = question_label(first.place)
-  "If {label} is {either(letters)}, then {statement(quiz, first.place, letters)}. "
-    + "But {cited(quiz, rejection.evidence, [first])}. So {label} is not {either(letters)}."
+fn rejection(quiz: Quiz, choices: Fact, evidence: Evidence) -> Text {
+  label = question_label(choices.place)
+  letters = either(choices.letters)
+  "If {label} is {letters}, then {statement(quiz, choices.place, choices.letters)}. "
+    + "But {cited(quiz, evidence, [choices.place])}. So {label} is not {letters}."
 }
 
 fn backfire(quiz: Quiz, choice: Choice, forced: Choice, evidence: Evidence) -> Text {
-  "{supposition(quiz, choice)} {supposition(quiz, forced)} But {cited(quiz, evidence, [choice, forced])}. "
+  "{supposition(quiz, choice)} {supposition(quiz, forced)} But {cited(quiz, evidence, [choice.place, forced.place])}. "
     + "So {question_label(choice.place)} is not {choice.letter.text}."
 }
 
@@ -146,9 +107,9 @@ fn joined(clauses: [Text]) -> Text {
   "{clauses[..clauses.size - 1].join(", ")}, and {clauses[clauses.size - 1]}"
 }
 
-// Puts evidence into words, in an argument that takes the `supposed` choices to be right.
-fn cited(quiz: Quiz, evidence: Evidence, supposed: [Choice]) -> Text {
-  would_be = evidence.facts().filter(fact => supposed.any(guess => guess.place == fact.place))
+// Puts evidence into words, in an argument that supposes answers to the `supposed` questions.
+fn cited(quiz: Quiz, evidence: Evidence, supposed: [Place]) -> Text {
+  would_be = evidence.facts().filter(fact => supposed.has(fact.place))
   match evidence {
     :listed(facts) => joined(
       fact_clauses(facts.filter(fact => not would_be.has(fact)))

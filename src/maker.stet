@@ -3,6 +3,7 @@
 import random { Rng }
 import ./drafting { Style, draft, one_of }
 import ./letters { Letter }
+import ./merging { merge_rejections }
 import ./puzzles { Puzzle, certify }
 import ./questions { Place, Question, Quiz }
 import ./solver { Attempt, solve }
@@ -33,7 +34,7 @@ pub fn make(size: QuizSize, seed: u64) -> Puzzle {
     if is_lopsided(answers) { continue }
     first = first_draft(edit rng, answers) else continue
     (quiz, attempt) = improve(edit rng, first) else continue
-    return certify(quiz, answers, attempt.steps) catch flaw {
+    return certify(quiz, answers, merge_rejections(quiz, attempt.steps)) catch flaw {
       panic("the solver's work has a flaw: {flaw}")
     }
   }

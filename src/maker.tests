@@ -37,13 +37,13 @@ fn most_alike(quiz: Quiz) -> Int {
   Style.all.map(kind => kinds.count(other => other == kind)).max() else panic("there are no kinds")
 }
 
-// Returns the most steps that any one answer takes.
+// Returns the most deductions that any one answer takes. A merged step has one for each choice.
 fn longest_wait(puzzle: Puzzle) -> Int {
   var board = Board.blank(puzzle.quiz.size()), waited = 0, longest = 0
   for step in puzzle.steps {
     open = board.open_places()
     board.learn_all(step.findings)
-    waited += 1
+    waited += if step.argument is :impossible(choices, _) { choices.letters.size() } else { 1 }
     longest = max(longest, waited)
     if board.open_places() != open { waited = 0 }
   }

@@ -20,10 +20,7 @@ fn solution() -> List<Step> {
     backfire(:d, :e),
     backfire(:e, :d),
     Step { argument: :outright(fact(0, "C")), findings: [fact(1, "A")] },
-    Step {
-      argument: :impossible(Choice { place: 2, letter: :e }, counted),
-      findings: [fact(2, "D")],
-    },
+    Step { argument: :impossible(fact(2, "ABCE"), counted), findings: [fact(2, "D")] },
   ]
 }
 

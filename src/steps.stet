@@ -40,8 +40,8 @@ pub type Argument =
   | outright(source: Fact)
   // This choice is right, and the evidence leaves just one way to meet its count.
   | no_slack(choice: Choice, evidence: Evidence)
-  // This choice can't be true, given the evidence.
-  | impossible(choice: Choice, evidence: Evidence)
+  // None of these choices of a question can be true, given the evidence.
+  | impossible(choices: Fact, evidence: Evidence)
   // This choice would force another one, which then couldn't be true.
   | backfires(choice: Choice, forced: Choice, evidence: Evidence)
 
@@ -54,8 +54,7 @@ pub fn Step.givens(self) -> List<Fact> {
   match @argument {
     :outright(source) => if source.letters == Letters.full() { [] } else { [source] }
     :no_slack(choice, evidence) => [choice.fact()] + evidence.facts()
-    :impossible(choice, evidence) =>
-      evidence.facts().filter(fact => not choice.fact().implies(fact))
+    :impossible(choices, evidence) => evidence.facts().filter(fact => not choices.implies(fact))
     :backfires(choice, forced, evidence) => evidence.facts()
       .filter(fact => not choice.fact().implies(fact) and not forced.fact().implies(fact))
   }
@@ -64,8 +63,8 @@ pub fn Step.givens(self) -> List<Fact> {
 // Returns the question that the argument starts from.
 pub fn Step.first_place(self) -> Place {
   match @argument {
-    :outright(source) => source.place
-    :no_slack(choice, _) | :impossible(choice, _) | :backfires(choice, _, _) => choice.place
+    :outright(choices) | :impossible(choices, _) => choices.place
+    :no_slack(choice, _) | :backfires(choice, _, _) => choice.place
   }
 }
 
@@ -73,8 +72,8 @@ pub fn Step.first_place(self) -> Place {
 // finding were wrong.
 pub fn Step.witness(self) -> Place {
   match @argument {
-    :outright(source) => source.place
-    :no_slack(choice, _) | :impossible(choice, _) => choice.place
+    :outright(choices) | :impossible(choices, _) => choices.place
+    :no_slack(choice, _) => choice.place
     :backfires(_, forced, _) => forced.place
   }
 }

@@ -15,7 +15,7 @@ test "a question's remaining choices limit another, but no further than they say
 }
 
 test "a choice can be crossed out with nothing known" {
-  no_a = choice(2, :a)
+  no_a = fact(2, "A")
   expect is_sound(:impossible(no_a, :listed([fact(2, "A")])), [fact(2, "BCDE")])
 
   forced = choice(1, :b)
@@ -23,7 +23,7 @@ test "a choice can be crossed out with nothing known" {
 }
 
 test "a true finding is refused if the step doesn't cite what it rests on" {
-  two = choice(2, :e)
+  two = fact(2, "E")
   expect is_sound(:impossible(two, :candidates(whole, letters_of("A"), [1])), [fact(2, "ABCD")])
   expect not is_sound(:impossible(two, :candidates(whole, letters_of("A"), [0, 1])), [
     fact(2, "ABCD"),
@@ -50,8 +50,8 @@ test "a step's givens are what its evidence asserts, less what it only supposes"
     == [fact(2, "AE"), fact(1, "C")]
 
   only_q2: Evidence = :candidates(whole, letters_of("A"), [1])
-  expect Step { argument: :impossible(choice(2, :e), only_q2), findings: [] }.givens()
+  expect Step { argument: :impossible(fact(2, "E"), only_q2), findings: [] }.givens()
     == [fact(0, "BCDE")]
-  expect Step { argument: :impossible(choice(2, :a), only_q2), findings: [] }.givens()
+  expect Step { argument: :impossible(fact(2, "A"), only_q2), findings: [] }.givens()
     == [fact(0, "BCDE"), fact(2, "BCDE")]
 }
