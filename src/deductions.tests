@@ -1,11 +1,12 @@
 import ./questions { Question, Span }
+import ./reasoning { is_sound }
 import ./samples { fact, small_quiz }
 
 // Returns what question 1 tells us, in a quiz of six copies of it, as (givens, findings) pairs.
 fn deduced(question: Question, known: [Fact]) -> List<(List<Fact>, List<Fact>)> {
   quiz = Quiz { questions: List.filled(6, question) }
   steps = available_steps(quiz, Board.knowing(6, known))
-  expect steps.all(step => step.is_sound(quiz))
+  expect steps.all(step => is_sound(quiz, step))
   steps
     .filter(step => step.witness() == 0 and step.argument is not :backfires(_, _, _))
     .map(step => (step.givens(), step.findings))

@@ -2,6 +2,7 @@
 import ./board { Board, Fact, crosses_out }
 import ./letters { Letter, Letters }
 import ./questions { Place, Quiz }
+import ./reasoning { follows, is_sound, is_well_argued }
 import ./steps { Step }
 
 pub type Puzzle {
@@ -15,17 +16,16 @@ pub type Puzzle {
     if @quiz.is_consistent(other) { other == @answers }
   }
   // Under it, each question has exactly one true choice.
-  claim every place, question in @quiz.questions {
-    every letter: Letter {
-      question.is_true(place, letter, @answers) == (letter == @answers[place])
-    }
-  }
+  claim are_only_true_choices(@answers, @quiz)
   // No step uses anything before it's established.
   claim every at, step in @steps {
     every given in step.givens() { is_established(given, @steps, at) }
   }
   // Each follows from what it uses and the questions that it quotes, without the rest of the quiz.
-  claim every step in @steps { step.follows(@quiz) }
+  claim every step in @steps { follows(@quiz, step) }
+  claim every step in @steps { is_well_argued(@quiz, step) }
+  // Whatever a step states about the answers, it either supposes or has had established.
+  claim every at, step in @steps { states_only_established(step, @steps, at) }
   // The steps reach every answer.
   claim every place, answer in @answers {
     is_established(Fact { place, letters: Letters.only(answer) }, @steps, @steps.size)
@@ -35,6 +35,31 @@ pub type Puzzle {
   claim any finding in @steps[0].findings {
     any letter: Letter { not finding.letters.has(letter) }
   }
+
+spec fn are_only_true_choices(answers: [Letter], quiz: Quiz) -> Bool {
+  answers.size == quiz.size() and every place, question in quiz.questions {
+    every letter: Letter {
+      question.is_true(place, letter, answers) == (letter == answers[place])
+    }
+  }
+}
+
+// This goes by the argument, which the key's words are made from, and not by `Step.givens`.
+spec fn states_only_established(step: Step, steps: [Step], count: Int) -> Bool {
+  match step.argument {
+    :outright(source) => is_established(source, steps, count)
+    :no_slack(choice, evidence) => is_established(choice.fact(), steps, count)
+      and every fact in evidence.facts() { is_established(fact, steps, count) }
+    :impossible(choices, evidence) => every fact in evidence.facts() {
+      choices.implies(fact) or is_established(fact, steps, count)
+    }
+    :backfires(choice, forced, evidence) => every fact in evidence.facts() {
+      choice.fact().implies(fact)
+        or forced.fact().implies(fact)
+        or is_established(fact, steps, count)
+    }
+  }
+}
 
 // Each letter that `fact` leaves out has been crossed out by one of the first `count` steps.
 spec fn is_established(fact: Fact, steps: [Step], count: Int) -> Bool {
@@ -54,6 +79,10 @@ fn is_opening(step: Step) -> Bool {
 
 // Reports whether each question's answer is a true choice, and its only one.
 fn has_one_true_choice_each(quiz: Quiz, answers: [Letter]) -> Bool {
+  claim if result {
+    quiz.is_consistent(answers) and are_only_true_choices(answers, quiz)
+  }
+
   answers.size == quiz.size() and every place in 0..quiz.size() {
     Letter.all.all(
       letter => quiz.questions[place].is_true(place, letter, answers) == (letter == answers[place])
@@ -75,7 +104,8 @@ fn replay(quiz: Quiz, steps: [Step]) -> Board {
       and (every at, step in steps {
         every given in step.givens() { is_established(given, steps, at) }
       })
-      and (every step in steps { step.follows(quiz) })
+      and (every step in steps { follows(quiz, step) and is_well_argued(quiz, step) })
+      and (every at, step in steps { states_only_established(step, steps, at) })
       and keeps_solutions(result, quiz)
       and is_explained(result, steps, steps.size)
   }
@@ -85,7 +115,8 @@ fn replay(quiz: Quiz, steps: [Step]) -> Board {
     invariant keeps_solutions(board, quiz) and is_explained(board, steps, at)
 
     if not step.givens().all(given => board.knows(given)) { fail Flaw.used_too_early(at) }
-    if not step.is_sound(quiz) { fail Flaw.does_not_follow(at) }
+    prove states_only_established(step, steps, at)
+    if not is_sound(quiz, step) { fail Flaw.does_not_follow(at) }
     board.learn_all(step.findings)
   }
 
