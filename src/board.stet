@@ -49,7 +49,12 @@ pub spec fn Board.allows(self, answers: [Letter]) -> Bool {
 }
 
 // Returns a question's answer, once it's the only letter left.
-pub fn Board.answer(self, place: Place) -> Letter? { @possible[place].single() }
+pub fn Board.answer(self, place: Place) -> Letter? {
+  require place < @size()
+  claim never panics
+
+  @possible[place].single()
+}
 
 // Returns the questions that have no answer yet.
 pub fn Board.open_places(self) -> List<Place> {

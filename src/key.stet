@@ -6,11 +6,12 @@ import ./phrases {
 }
 import ./puzzles { Puzzle }
 import ./questions { Place, Quiz, Span }
+import ./stages { Stage, stages }
 import ./steps { Choice, Evidence, Step }
 import ./wording { question_label }
 
 pub data Section {
-  answers: List<Choice>,  // There's more than one if a single deduction settles several.
+  answers: List<Choice>,
   paragraphs: List<Text>,
   board: Board,  // What's known by the end of the section.
 }
@@ -18,25 +19,19 @@ pub data Section {
 pub fn Section.heading(self) -> Text { conclusion(@answers.map(answer => answer.fact())) }
 
 pub fn sections(puzzle: Puzzle) -> List<Section> {
-  var done = List<Section>(), board = Board.blank(puzzle.quiz.size()), start = 0
-  for at, step in puzzle.steps {
-    open = board.open_places()
-    board.learn_all(step.findings)
-    answers = open.filter_map(place => board.answer(place).map(letter => Choice { place, letter }))
-    if answers.is_empty() { continue }
+  stages(puzzle).map(stage => section(puzzle, stage))
+}
 
-    var paragraphs = puzzle.steps[start..at + 1].map(taken => paragraph(puzzle.quiz, taken))
-    by_elimination = answers.filter(answer => not announces(step, answer))
-    if not by_elimination.is_empty() {
-      left = by_elimination.map(answer => "{answer.letter.text} for {question_label(answer.place)}")
-      paragraphs[paragraphs.size - 1] += " That leaves {series(left, "and")}."
-    }
-
-    done.push(Section { answers, paragraphs, board })
-    start = at + 1
+fn section(puzzle: Puzzle, stage: Stage) -> Section {
+  var paragraphs = puzzle.steps[stage.start..stage.end].map(step => paragraph(puzzle.quiz, step))
+  by_elimination =
+    stage.answers.filter(answer => not announces(puzzle.steps[stage.end - 1], answer))
+  if not by_elimination.is_empty() {
+    left = by_elimination.map(answer => "{answer.letter.text} for {question_label(answer.place)}")
+    paragraphs[paragraphs.size - 1] += " That leaves {series(left, "and")}."
   }
 
-  done
+  Section { answers: stage.answers, paragraphs, board: stage.board }
 }
 
 // Reports whether the step's own words give this answer, and don't just cross out the others.

@@ -2,7 +2,7 @@
 import ./board { Board, Fact, crosses_out }
 import ./letters { Letter, Letters }
 import ./questions { Place, Quiz }
-import ./reasoning { follows, is_sound, is_well_argued }
+import ./reasoning { all_hold, follows, is_sound, is_well_argued }
 import ./steps { Step }
 
 pub type Puzzle {
@@ -26,6 +26,8 @@ pub type Puzzle {
   claim every step in @steps { is_well_argued(@quiz, step) }
   // Whatever a step states about the answers, it either supposes or has had established.
   claim every at, step in @steps { states_only_established(step, @steps, at) }
+  // No step crosses out a right answer.
+  claim every step in @steps { all_hold(step.findings, @answers) }
   // The steps reach every answer.
   claim every place, answer in @answers {
     is_established(Fact { place, letters: Letters.only(answer) }, @steps, @steps.size)
@@ -68,7 +70,7 @@ spec fn is_established(fact: Fact, steps: [Step], count: Int) -> Bool {
   }
 }
 
-spec fn is_crossed_out(place: Place, letter: Letter, steps: [Step], count: Int) -> Bool {
+pub spec fn is_crossed_out(place: Place, letter: Letter, steps: [Step], count: Int) -> Bool {
   any at in 0..min(count, steps.size) { crosses_out(steps[at].findings, place, letter) }
 }
 
@@ -106,6 +108,7 @@ fn replay(quiz: Quiz, steps: [Step]) -> Board {
       })
       and (every step in steps { follows(quiz, step) and is_well_argued(quiz, step) })
       and (every at, step in steps { states_only_established(step, steps, at) })
+      and (every step in steps { spares_solutions(step, quiz) })
       and keeps_solutions(result, quiz)
       and is_explained(result, steps, steps.size)
   }
@@ -121,6 +124,12 @@ fn replay(quiz: Quiz, steps: [Step]) -> Board {
   }
 
   board
+}
+
+spec fn spares_solutions(step: Step, quiz: Quiz) -> Bool {
+  every answers: List<Letter> {
+    if quiz.is_consistent(answers) { all_hold(step.findings, answers) }
+  }
 }
 
 spec fn keeps_solutions(board: Board, quiz: Quiz) -> Bool {

@@ -1,0 +1,101 @@
+// Divides a puzzle's steps into stages, each of which ends with a new answer.
+import ./board { Board }
+import ./letters { Letter }
+import ./puzzles { Puzzle, is_crossed_out }
+import ./steps { Choice }
+
+pub data Stage {
+  start: Size,  // It has the steps from `start` up to, but not including, `end`.
+  end: Size,
+  answers: List<Choice>,  // There's more than one if a single deduction settles several.
+  board: Board,           // What's known by its end.
+}
+
+pub fn stages(puzzle: Puzzle) -> List<Stage> {
+  // The stages take the steps in order, from the first, and skip none on the way.
+  claim are_in_order(result)
+  claim every stage in result { is_faithful(stage, puzzle) }
+
+  // Every question gets its answer.
+  claim every place in 0..puzzle.quiz.size() { is_announced(place, result) }
+
+  var done = List<Stage>(), board = Board.blank(puzzle.quiz.size()), start: Size = 0
+  for at, step in puzzle.steps {
+    invariant shows_progress(board, puzzle, at) and board.allows(puzzle.answers)
+    invariant start <= at and start == end_of(done) and are_in_order(done)
+    invariant every stage in done { is_faithful(stage, puzzle) }
+    invariant every place in 0..board.size() {
+      board.answer(place) is none or is_announced(place, done)
+    }
+
+    before = copy board
+    board.learn_all(step.findings)
+    answers = new_answers(before, board)
+    if answers.is_empty() { continue }
+
+    done.push(Stage { start, end: at + 1, answers, board })
+    start = at + 1
+  }
+
+  done
+}
+
+fn new_answers(before: Board, after: Board) -> List<Choice> {
+  require before.size() == after.size()
+  claim every answer in result {
+    answer.place < after.size() and after.answer(answer.place) == answer.letter
+  }
+
+  claim every place in 0..after.size() {
+    if before.answer(place) is none and after.answer(place) is not none {
+      any answer in result { answer.place == place }
+    }
+  }
+
+  var answers = List<Choice>()
+  for place in 0..after.size() {
+    if before.answer(place) is none and after.answer(place) is some(letter) {
+      answers.push(Choice { place, letter })
+    }
+  }
+
+  answers
+}
+
+spec fn end_of(done: [Stage]) -> Int {
+  if done.size == 0 { 0 } else { done[done.size - 1].end }
+}
+
+spec fn are_in_order(done: [Stage]) -> Bool {
+  every at, stage in done {
+    stage.start < stage.end and stage.start == if at == 0 { 0 } else { done[at - 1].end }
+  }
+}
+
+// A stage announces only right answers, and only once its steps have crossed out all the others.
+spec fn is_faithful(stage: Stage, puzzle: Puzzle) -> Bool {
+  stage.end <= puzzle.steps.size
+    and shows_progress(stage.board, puzzle, stage.end)
+    and every answer in stage.answers {
+      answer.place < puzzle.answers.size
+        and answer.letter == puzzle.answers[answer.place]
+        and every letter: Letter {
+          is_crossed_out(answer.place, letter, puzzle.steps, stage.end) == (letter != answer.letter)
+        }
+    }
+}
+
+// The board lacks just the choices that the first `count` steps cross out.
+spec fn shows_progress(board: Board, puzzle: Puzzle, count: Int) -> Bool {
+  board.size() == puzzle.quiz.size() and every place, left in board.possible {
+    every letter: Letter {
+      left.has(letter) == not is_crossed_out(place, letter, puzzle.steps, count)
+    }
+  }
+}
+
+spec fn is_announced(place: Int, done: [Stage]) -> Bool {
+  any stage in done {
+    any answer in stage.answers { answer.place == place }
+  }
+}
