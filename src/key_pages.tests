@@ -1,5 +1,9 @@
+import ./grid_reading { Grid, grids }
+import ./letters { Letters }
 import ./maker { QuizSize, make }
-import ./samples { fact }
+import ./puzzles { certify }
+import ./samples { answers_of, fact, small_quiz }
+import ./solver { solve }
 import ./svg_reading { labels, words }
 
 test "the pages have every section whole and in order, and nothing runs off the foot" (
@@ -22,6 +26,59 @@ test "the first page begins with the answers in the sheet's order" {
   puzzle = make(10, 1)
   expected = List.filled_by(10, place => "{place + 1} {puzzle.answers[place].text}").join(" ")
   expect words(draw(puzzle, "an edition")[0]).contains(expected)
+}
+
+test "each answer at the top stands under its question's number" {
+  size = QuizSize(each(5, 17, 30))
+  puzzle = make(size, 1)
+  summary = labels(draw(puzzle, "an edition")[0]).filter(label => top < label.y < top + 44)
+  for place, answer in puzzle.answers {
+    number = summary.first_where(label => label.words == "{place + 1}") else panic("no number")
+    expect summary
+        .filter(label => label.x == number.x and label.y > number.y)
+        .map(label => label.words)
+      == [answer.text]
+  }
+}
+
+test "the small quiz's grids" {
+  puzzle = certify(small_quiz(), answers_of("CAD"), solve(small_quiz()).steps)
+  expect grids(draw(puzzle, "an edition")[0], 3) == [
+    Grid { heading: "Q1 is C", columns: ["xx@xx", "ooooo", "ooooo"] },
+    Grid { heading: "Q2 is A", columns: ["..#..", "@xxxx", "ooooo"] },
+    Grid { heading: "Q3 is D", columns: ["..#..", "#....", "xxx@x"] },
+  ]
+}
+
+// Returns the marks for a question whose possible letters have gone from `before` to `after`.
+fn expected_column(before: [Letter], after: [Letter]) -> Text {
+  kept = if after.size > 1 { "o" } else if before.size > 1 { "@" } else { "#" }
+  Letter.all
+    .map(letter => if after.has(letter) { kept } else if before.has(letter) { "x" } else { "." })
+    .join("")
+}
+
+fn expect_true_grids(size: QuizSize, seed: u64) {
+  puzzle = make(size, seed)
+  var expected = List<Grid>(), before = List.filled(size, Letters.full().list())
+  for section in key.sections(puzzle) {
+    after = section.board.possible.map(left => left.list())
+    columns = List.filled_by(size, place => expected_column(before[place], after[place]))
+    expected.push(Grid { heading: section.heading(), columns })
+    before = after
+  }
+
+  expect draw(puzzle, "an edition").flat_map(page => grids(page, size)) == expected
+}
+
+test "the grid beside each section has every mark in its own cell" (size: QuizSize, seed: u64) {
+  set_time_limit(120s)
+  expect_true_grids(size, seed)
+}
+
+test "the grids are right at each size of cell" {
+  set_time_limit(120s)
+  expect_true_grids(QuizSize(each(24, 25, 27, 30)), 1)
 }
 
 test "a board's picture tells what's new from what's old" {

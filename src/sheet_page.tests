@@ -1,3 +1,4 @@
+import ./key
 import ./maker { QuizSize, make }
 import ./svg_reading { labels, words }
 
@@ -19,6 +20,27 @@ test "the sheet has every question with its choices, above the grid" (size: Quiz
   } else {
     true
   })
+}
+
+test "the hint names the question that the key starts from, upside down at the foot" (
+  size: QuizSize,
+  seed: u64,
+) {
+  set_time_limit(120s)
+  puzzle = make(size, seed)
+  svg = draw(puzzle, "an edition")
+  (upright, some(rest)) =
+    svg.cut_text("<g transform='rotate(180 ") else panic("nothing is upside down")
+  [hint] = labels(rest.cut_text("</g>").0) else panic("the hint isn't all that's upside down")
+
+  // With nothing known yet, the key opens with "If Q4 is…" or "Whatever Q4 is…".
+  opening = key.sections(puzzle)[0].paragraphs[0].words().list()
+  expect opening[0] == "If" or opening[0] == "Whatever"
+  expect hint.words == "Stuck? There is a foothold in {opening[1]}."
+
+  // It turns about its own position, and then hangs below that.
+  expect rest.starts_with("{hint.x} {hint.y})")
+  expect labels(upright).all(label => label.y < hint.y) and hint.y + hint.size < drawing.page_height
 }
 
 test "the longest question, in every place, still leaves room between rows" {

@@ -1,17 +1,46 @@
-// Reads back the text in a page that was drawn.
+// Reads back the text and the shapes in a page that was drawn.
 
-pub data Label { x: Int, y: Int, words: Text }
+pub data Label { x: Int, y: Int, size: Int, words: Text }
+pub data Circle { x: Int, y: Int, fill: Text }
+pub data Line { x1: Int, y1: Int, x2: Int, y2: Int }
 
-fn attribute(tag: Str, name: Str) -> Int {
-  rest = tag.cut_text(" {name}=\"").1 else panic("no {name} in {tag}")
-  rest.cut('"').0.to_int() else panic("{name} isn't a number in {tag}")
+fn attribute(tag: Str, name: Str) -> Text? {
+  rest = try tag.replace("'", "\"").cut_text(" {name}=\"").1
+  Text(rest.cut('"').0)
+}
+
+fn number(tag: Str, name: Str) -> Int {
+  (attribute(tag, name) else "").to_int() else panic("{name} isn't a number in {tag}")
+}
+
+// Returns what follows the name of each such element, up to the next tag.
+fn elements(svg: Str, name: Str) -> List<Str> {
+  svg.split('<').filter_map(element => element.strip_prefix(name))
 }
 
 pub fn labels(svg: Str) -> List<Label> {
-  svg.lines().filter_map(line => {
-    (tag, content) = (try line.strip_prefix("<text")).cut('>')
-    words = (try content).cut('<').0
-    Label { x: attribute(tag, "x"), y: attribute(tag, "y"), words }
+  elements(svg, "text").map(element => Label {
+    x: number(element, "x"),
+    y: number(element, "y"),
+    size: number(element, "font-size"),
+    words: element.cut('>').1 else panic("{element} isn't closed"),
+  })
+}
+
+pub fn circles(svg: Str) -> List<Circle> {
+  elements(svg, "circle").map(tag => Circle {
+    x: number(tag, "cx"),
+    y: number(tag, "cy"),
+    fill: attribute(tag, "fill") else "",
+  })
+}
+
+pub fn lines(svg: Str) -> List<Line> {
+  elements(svg, "line").map(tag => Line {
+    x1: number(tag, "x1"),
+    y1: number(tag, "y1"),
+    x2: number(tag, "x2"),
+    y2: number(tag, "y2"),
   })
 }
 
