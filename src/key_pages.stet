@@ -14,9 +14,11 @@ const summary_height = 76
 const indent = 32
 const line_height = 14
 const paragraph_gap = 3
-const heading_height = 28
+const heading_gap = 11
+const heading_line_height = 17
 const picture_top = 15
 const body = Font { size: 11 }
+const headline = Font { size: 14, weight: :bold }
 
 pub fn draw(puzzle: Puzzle, edition: Str) -> List<Text> {
   var pages = List<List<Html>>(), parts = summary(puzzle.answers), y = top + summary_height
@@ -70,15 +72,24 @@ fn cell_size(quiz_size: Size) -> Int { min(10, 240 / quiz_size) }
 
 fn board_left(quiz_size: Size) -> Int { right_edge - quiz_size * cell_size(quiz_size) }
 
+fn words_width(section: Section) -> Int { board_left(section.board.size()) - 28 - margin - indent }
+
+fn wrapped_heading(section: Section) -> List<Text> {
+  drawing.wrap(section.heading(), headline, words_width(section))
+}
+
 fn wrapped_paragraphs(section: Section) -> List<List<Text>> {
-  width = board_left(section.board.size()) - 28 - margin - indent
-  section.paragraphs.map(paragraph => drawing.wrap(paragraph, body, width))
+  section.paragraphs.map(paragraph => drawing.wrap(paragraph, body, words_width(section)))
+}
+
+fn heading_height(section: Section) -> Int {
+  heading_gap + wrapped_heading(section).size * heading_line_height
 }
 
 fn section_height(section: Section) -> Int {
   words = wrapped_paragraphs(section).sum(lines => lines.size * line_height + paragraph_gap)
   picture = picture_top + letter_count * cell_size(section.board.size())
-  max(heading_height + words, picture) + 5
+  max(heading_height(section) + words, picture) + 5
 }
 
 fn explanation(number: Int, section: Section, section_top: Int) -> List<Html> {
@@ -90,10 +101,13 @@ fn explanation(number: Int, section: Section, section_top: Int) -> List<Html> {
       Font { size: 12, color: paper, weight: :bold, anchor: :middle },
       "{number}",
     ),
-    text(margin + indent, section_top + 22, Font { size: 14, weight: :bold }, section.heading()),
   ]
 
-  var y = section_top + heading_height + body.size + 1
+  for row, words in wrapped_heading(section) {
+    parts.push(text(margin + indent, section_top + 22 + row * heading_line_height, headline, words))
+  }
+
+  var y = section_top + heading_height(section) + body.size + 1
   for lines in wrapped_paragraphs(section) {
     parts.push(circle(margin + indent - 9, y - 4, 1, faint, faint))
     for words in lines {

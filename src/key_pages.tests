@@ -1,24 +1,53 @@
 import ./grid_reading { Grid, grids }
 import ./letters { Letters }
 import ./maker { QuizSize, make }
+import ./page_fit { misfits }
 import ./puzzles { certify }
 import ./samples { answers_of, fact, small_quiz }
 import ./solver { solve }
+import ./steps { Choice }
 import ./svg_reading { labels, words }
 
-test "the pages have every section whole and in order, and nothing runs off the foot" (
+test "the pages have every section whole and in order, and no text is out of place" (
   size: QuizSize,
   seed: u64,
 ) {
   set_time_limit(120s)
   puzzle = make(size, seed)
   pages = draw(puzzle, "an edition")
-  for page in pages { expect labels(page).all(label => label.y <= bottom) }
+  for page in pages {
+    expect labels(page).all(label => label.y <= bottom)
+    expect misfits(page) == []
+  }
 
   var unread = pages.map(page => words(page)).join(" ")
   for at, section in key.sections(puzzle) {
     expected = "{at + 1} {section.heading()} {section.paragraphs.join(" ")}"
     unread = unread.cut_text(expected).1 else panic("the key lacks: {expected}")
+  }
+}
+
+test "a heading that gives many answers keeps clear of its grid and its paragraphs" {
+  board = Board.blank(30)
+  section = Section {
+    answers: List.filled_by(each(1..=12), at => Choice {
+      place: 2 * at + 7,
+      letter: Letter.all[at % 3],
+    }),
+    paragraphs: List.filled(3, "So it is."),
+    board,
+  }
+
+  page =
+    drawing.page("", explanation(1, section, top) + board_picture(board, board, top + picture_top))
+  expect misfits(page) == []
+  expect words(page).contains(section.heading())
+  expect labels(page).all(label => label.y < top + section_height(section))
+}
+
+test "the longest seed fits beside the title" {
+  for page in draw(make(30, 1), "30 questions, seed 18446744073709551615") {
+    expect misfits(page) == []
   }
 }
 

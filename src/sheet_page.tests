@@ -1,5 +1,6 @@
 import ./key
 import ./maker { QuizSize, make }
+import ./page_fit { misfits }
 import ./svg_reading { labels, words }
 
 test "the sheet has every question with its choices, above the grid" (size: QuizSize, seed: u64) {
@@ -15,6 +16,7 @@ test "the sheet has every question with its choices, above the grid" (size: Quiz
   }
 
   expect words(svg).contains(expected.join(" "))
+  expect misfits(svg) == []
   expect labels(svg).all(label => if label.words.starts_with("Q") {
     questions_top < label.y < questions_bottom
   } else {

@@ -1,6 +1,6 @@
 // Reads back the text and the shapes in a page that was drawn.
 
-pub data Label { x: Int, y: Int, size: Int, words: Text }
+pub data Label { x: Int, y: Int, size: Int, is_bold: Bool, anchor: Text, words: Text }
 pub data Circle { x: Int, y: Int, fill: Text }
 pub data Line { x1: Int, y1: Int, x2: Int, y2: Int }
 
@@ -23,6 +23,8 @@ pub fn labels(svg: Str) -> List<Label> {
     x: number(element, "x"),
     y: number(element, "y"),
     size: number(element, "font-size"),
+    is_bold: attribute(element, "font-weight") == "bold",
+    anchor: attribute(element, "text-anchor") else "start",
     words: element.cut('>').1 else panic("{element} isn't closed"),
   })
 }
