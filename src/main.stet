@@ -1,6 +1,5 @@
 import cli
 import io
-import ./key
 import ./key_pages
 import ./maker { QuizSize }
 import ./plain_text
@@ -31,10 +30,8 @@ fn run(options: Options) {
     return
   }
 
-  io.write_stdout(plain_text.sheet(puzzle.quiz, edition))
-  if options.key {
-    io.write_stdout("\n" + plain_text.answer_key(key.sections(puzzle)))
-  }
+  io.write_stdout(plain_text.sheet(puzzle, edition))
+  if options.key { io.write_stdout("\n" + plain_text.answer_key(puzzle)) }
 }
 
 // `stem` names the puzzle, so one quiz's files never replace another's.

@@ -1,5 +1,5 @@
 // These tests run the real main on a simulated machine.
-import server/scenarios { CommandResult, read_file, run_command }
+import server/scenarios { CommandResult, read_file, run_command, write_file }
 
 const first_release: [u8] = embed "golden/quiz-5-3.txt"
 
@@ -47,6 +47,33 @@ test "--out saves the pages in a folder, which it makes" with scenarios {
     expect (read_file("club/june/quiz-5-3-key.svg") else "").contains(
       "The key to 5 questions, seed 3"
     )
+  })
+}
+
+test "--out saves the whole sheet and key of the quiz that's asked for" with scenarios {
+  with_tool(() => {
+    saved = run_command("-n 20 -s 7 --out club {each("", "--key")}")
+    puzzle = maker.make(20, 7)
+    edition = "20 questions, seed 7"
+    names = ["quiz-20-7.svg", "quiz-20-7-key.svg", "quiz-20-7-key-2.svg"]
+    expect saved == CommandResult { stdout: names.map(name => "Saved {name}\n").join("") }
+    expect names.filter_map(name => read_file("club/{name}"))
+      == [sheet_page.draw(puzzle, edition)] + key_pages.draw(puzzle, edition)
+  })
+}
+
+test "--out replaces only the files of a quiz with the same size and seed" with scenarios {
+  with_tool(() => {
+    expect run_command("-n 5 -s 3 --out club").exit_code == 0
+    sheet = read_file("club/quiz-5-3.svg")
+    others = [
+      "quiz-5-33.svg", "quiz-5-4-key.svg", "quiz-15-3.svg", "quiz-6-3-key-2.svg", "notes.txt",
+    ]
+    for name in others[..] + ["quiz-5-3.svg"] { write_file("club/{name}", "earlier") }
+
+    expect run_command("-n 5 -s 3 --out club").exit_code == 0
+    expect read_file("club/quiz-5-3.svg") == sheet
+    for name in others { expect read_file("club/{name}") == "earlier" }
   })
 }
 

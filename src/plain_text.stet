@@ -1,11 +1,12 @@
 // The sheet and the key as plain text, for a terminal.
 import unicode/wrapping
-import ./key { Section }
+import ./key
 import ./letters { Letter }
-import ./questions { Quiz }
+import ./puzzles { Puzzle }
 import ./wording { choice_label, instructions, prompt, question_label, title }
 
-pub fn sheet(quiz: Quiz, edition: Str) -> Text {
+pub fn sheet(puzzle: Puzzle, edition: Str) -> Text {
+  quiz = puzzle.quiz
   var lines: List<Text> = [title, edition, ""]
   for line in instructions { lines.push(line) }
 
@@ -20,9 +21,9 @@ pub fn sheet(quiz: Quiz, edition: Str) -> Text {
   lines.join("\n") + "\n"
 }
 
-pub fn answer_key(sections: [Section]) -> Text {
+pub fn answer_key(puzzle: Puzzle) -> Text {
   var lines: List<Text> = ["The key, in solving order"]
-  for at, section in sections {
+  for at, section in key.sections(puzzle) {
     lines.push("")
     lines.push("{at + 1}.".pad_end(5) + section.heading())
     for paragraph in section.paragraphs {
