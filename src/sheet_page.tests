@@ -1,6 +1,9 @@
 import ./key
 import ./maker { QuizSize, make }
 import ./page_fit { misfits }
+import ./puzzles { certify }
+import ./samples { answers_of, small_quiz }
+import ./solver { solve }
 import ./svg_reading { labels, words }
 
 test "the sheet has every question with its choices, above the grid" (size: QuizSize, seed: u64) {
@@ -43,6 +46,13 @@ test "the hint names the question that the key starts from, upside down at the f
   // It turns about its own position, and then hangs below that.
   expect rest.starts_with("{hint.x} {hint.y})")
   expect labels(upright).all(label => label.y < hint.y) and hint.y + hint.size < drawing.page_height
+}
+
+// Few quizzes open this way, so the test above may not meet one.
+test "if the opening looks one question ahead, the hint names the one that it starts from" {
+  puzzle = certify(small_quiz(), answers_of("CAD"), solve(small_quiz()).steps)
+  expect key.sections(puzzle)[0].paragraphs[0].starts_with("If Q1 is A, then Q2 is B. If Q2")
+  expect words(draw(puzzle, "an edition")).ends_with("There is a foothold in Q1.")
 }
 
 test "the longest question, in every place, still leaves room between rows" {
