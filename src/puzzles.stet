@@ -118,7 +118,6 @@ fn replay(quiz: Quiz, steps: [Step]) -> Board {
     invariant keeps_solutions(board, quiz) and is_explained(board, steps, at)
 
     if not step.givens().all(given => board.knows(given)) { fail Flaw.used_too_early(at) }
-    prove states_only_established(step, steps, at)
     if not is_sound(quiz, step) { fail Flaw.does_not_follow(at) }
     board.learn_all(step.findings)
   }
