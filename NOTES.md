@@ -11,7 +11,8 @@
 1. There is exactly one way to get every question right.
 2. With the right answers filled in, each question has exactly one true choice.
 3. The key never uses an answer, or a crossed-out choice, before it has established it.
-4. Every deduction in the key really follows, and together they reach every answer.
+4. Every deduction in the key really follows from what it cites and the questions that it quotes, and
+   together they reach every answer.
 5. I can always get started: a quiz with no opening deduction is never handed out.
 6. The words on the sheet and in the key mean what the program reasoned about.
 7. A size and seed give the same quiz again, in every later version too.
@@ -19,13 +20,15 @@
 ## Other rules
 - Every question has five different choices, A to E, in no particular order.
 - Each next answer takes at most 6 deductions. A deduction looks at most one question ahead, as in
-  "if Q1 is A then Q2 is B, and that can't be true".
+  "if Q1 is A then Q2 is B, and that can't be true". Choices that fail for a like reason share a
+  paragraph, but count as a deduction each.
 - A quiz is thrown away, and another begun, after 400 alterations that bring no new answer.
 - No two questions of a quiz have the same words, and no one kind of question appears more than
   twice in up to 10 questions, 3 times in up to 20, or 4 times in up to 30. There are 13 kinds, as
   `Style` in src/drafting.stet lists them: "the first B" and "the first vowel" are different kinds.
 - No letter is the answer to more than two fifths of the questions.
 - The limit of 5 questions leaves five to choose among, and 30 are as many as fit on one sheet.
+- Rule 7 covers the questions and their choices. The key's wording and the pages' layout may change.
 - Quizzes of different sizes are unrelated, even if they have the same seed.
 - The SVG sheet names the foothold's question, upside down at its foot. The SVG key begins with all
   the answers, for marking.

@@ -23,20 +23,40 @@ top, and give the same quiz again. The exit code is 2 for a wrong option, and 1 
 
 ## How sure it is
 
-**Checked on every quiz, by a check that's proved** (src/puzzles.stet). A quiz can't be printed or
-saved without passing, and it's proved of any quiz that passes that:
+**Checked on every quiz, by a check that's proved** (src/puzzles.stet, src/reasoning.stet). A quiz
+can't be printed or saved without passing, and it's proved of any quiz that passes that:
 
 - Exactly one list of answers gets every question right.
 - Under that list, each question has exactly one true choice.
-- Each deduction follows from the facts that it cites, and earlier deductions have established them.
-- The first deduction crosses out a choice with nothing known, and together they reach every answer.
+- Each deduction follows from the facts that it cites and the one or two questions that it quotes,
+  whatever the rest of the quiz says.
+- So does each link in it. A choice that it calls forced is forced, what comes after "But" refutes
+  the choice before it, and it then crosses out just the choices that it began by supposing.
+- Each fact that a deduction cites is one that it supposes, or that earlier ones have established.
+- The first deduction crosses out a choice with nothing known, none crosses out a right answer, and
+  together they reach every answer.
 
-The proofs are about the program's own form of the questions and deductions. They take what makes a
-choice true from `Question.is_true`.
+**Proved:**
+
+- The key's sections take those deductions in order, and every question's answer is in a heading.
+  A heading gives only right answers, and only once all the other choices have been crossed out.
+- The board that a section's grid is drawn from lacks just the choices crossed out so far.
+- A quiz has as many questions as were asked for, and no letter answers more than two fifths of them.
+
+The proofs are about the program's own form of the questions, deductions and sections, and stop
+where those are put into words or drawn. Each paragraph of the key is one checked deduction. What
+makes a choice true is taken from `Question.is_true`.
 
 **Only tested:**
 
 - That the printed words say the same as that form. test/read_as_english.py reads 180 quizzes and
   keys from their English alone, and checks each choice and each sentence.
-- That the SVG pages hold those words, and that none run off the foot. Line widths are estimated.
-- That the search always finds a quiz that passes, with varied questions and short deductions.
+- That the SVG pages hold those words, that the sheet's hint names the question that the key starts
+  from, and that each mark in the key's grids is in its own cell.
+- That no text on a page overlaps other text or runs off it, by the widths of Helvetica and Arial.
+  The title is in a serif font, so for that these widths are only close.
+- That a size and seed give the same quiz as in the first release. test/same_quiz_again.py holds
+  fingerprints of 861 quizzes, of every size.
+- That the search always finds a quiz that passes, with no two questions alike, few of any one kind,
+  and at most 6 deductions to each next answer.
+- That `--out` saves every page, and leaves other quizzes' files alone.
