@@ -23,3 +23,10 @@ test "a key gives each answer once, and ends with the whole board settled" (
   expect given.map(answer => answer.letter) == puzzle.answers
   expect written[written.size - 1].board.open_places().is_empty()
 }
+
+test "the key doesn't say that only Q2 could be B when Q5 is B too" {
+  paragraphs = sections(make(5, 6)).flat_map(section => section.paragraphs)
+  expect paragraphs.filter(paragraph => paragraph.starts_with("Q5 is B, which says")) == [
+    "Q5 is B, which says that exactly 1 of Q1–Q4 is B. We know that among Q1–Q4, only Q2 could be B. So Q2 is B.",
+  ]
+}
