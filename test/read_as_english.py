@@ -86,11 +86,15 @@ def searched(side, label, size):
     return range(places(label)[0] + 1, size) if side == "after" else range(places(label)[0])
 
 
-def read_facts(text, counted=()):
-    """Reads a flat assertion as (place, possible letters) pairs. "Only" is among those `counted`."""
-    if m := re.fullmatch(rf"(?:then )?(?:only {PLACES}|none of {PLACES}|no answer) could be {WHAT}", text):
-        among = places(m[2]) if m[2] else counted
-        return [(at, set(LETTERS) - letters(m[3])) for at in among if at not in places(m[1] or "")]
+def read_facts(text, size):
+    """Reads a flat assertion as (place, possible letters) pairs.
+
+    It takes the words as they stand, with no help from the sentences around them. So "only" is
+    about the whole quiz, unless they name a part of it.
+    """
+    if m := re.fullmatch(rf"(?:then )?(?:(?:among {PLACES}, )?only {PLACES}|none of {PLACES}|no answer) could be {WHAT}", text):
+        among = places(m[1] or m[3] or "") or range(size)
+        return [(at, set(LETTERS) - letters(m[4])) for at in among if at not in places(m[2] or "")]
     clause = rf"{PLACES} (?:is|are|would be) {WHAT}"
     assert re.fullmatch(rf"{clause}(?:, (?:and )?{clause})*", text), f"can't read: {text}"
     return [(at, letters(what)) for named, what in re.findall(clause, text) for at in places(named)]
@@ -130,26 +134,24 @@ class Reader:
         sentences = paragraph.removesuffix(".").split(". ")
         leftovers = sentences.pop() if sentences[-1].startswith("That leaves") else ""
         is_refutation = sentences[0].startswith("If ")
-        chosen, statements, cited, found, counted = [], [], [], None, range(self.size)
+        chosen, statements, cited, found = [], [], [], None
         for sentence in sentences:
             if m := (re.fullmatch(r"If (.*?), then (.*)", sentence)
                      or re.fullmatch(r"(Q\d+ is .*?), (?:which says that|so) (.*)", sentence)
                      or re.fullmatch(r"Whatever (Q\d+) is, (.*)", sentence)):
-                choice = read_facts(m[1])[0] if " is " in m[1] else (places(m[1])[0], set(LETTERS))
+                choice = read_facts(m[1], self.size)[0] if " is " in m[1] else (places(m[1])[0], set(LETTERS))
                 if chosen:
                     forcing = [answers for answers in trials if statements[0](answers)]
                     assert all(hold([choice], answers) for answers in forcing), "that isn't forced"
                 chosen.append(choice)
                 statements.append(self.says(choice, m[2], trials))
                 said = m[2]
-                part = re.search(r" of (Q\d+–Q\d+)", said)
-                counted = places(part[1]) if part else range(self.size)
             elif m := re.fullmatch(r"(?:So|Either way,|In each case,) (.*)", sentence):
-                found = read_facts(m[1])
+                found = read_facts(m[1], self.size)
             elif sentence != "But there is no such letter":
-                cited = read_facts(re.fullmatch(r"(?:But|We know that) (.*)", sentence)[1], counted)
+                cited = read_facts(re.fullmatch(r"(?:But|We know that) (.*)", sentence)[1], self.size)
 
-        found = found or read_facts(said)
+        found = found or read_facts(said, self.size)
         if is_refutation:
             at, refuted = chosen[0]
             assert found == [(at, set(LETTERS) - refuted)]
@@ -173,7 +175,7 @@ def check(size, seed):
     sheet, key = subprocess.check_output(command, encoding="utf-8").split("The key, in solving order\n")
     reader = Reader(sheet)
     sections = [section.replace("\n       ", " ").split("\n     - ") for section in key.strip().split("\n\n")]
-    headings = [read_facts(section[0].split(maxsplit=1)[1]) for section in sections]
+    headings = [read_facts(section[0].split(maxsplit=1)[1], size) for section in sections]
     solution = "".join(min(allowed) for _, allowed in sorted(sum(headings, [])))
     assert len(solution) == reader.size == size
 
