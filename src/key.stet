@@ -117,12 +117,13 @@ fn cited(quiz: Quiz, evidence: Evidence, supposed: [Place]) -> Text {
 }
 
 fn candidates(quiz: Quiz, span: Span, letters: Letters, places: [Place]) -> Text {
-  subject = if not places.is_empty() {
+  is_whole_quiz = span.size() == quiz.size()
+  subject = if places.is_empty() {
+    if is_whole_quiz { "no answer" } else { "none of {span_label(span)}" }
+  } else if is_whole_quiz {
     "only {places_label(places)}"
-  } else if span.size() == quiz.size() {
-    "no answer"
   } else {
-    "none of {span_label(span)}"
+    "among {span_label(span)}, only {places_label(places)}"
   }
 
   "{subject} could be {letters_label(letters, places.size > 1)}"

@@ -1,7 +1,7 @@
 // These tests run the real main on a simulated machine.
 import server/scenarios { CommandResult, read_file, run_command, write_file }
 
-const first_release: [u8] = embed "golden/quiz-5-3.txt"
+const recorded: [u8] = embed "golden/quiz-5-3.txt"
 
 fn with_tool(scene: fn()) {
   scenarios.run(main, autostart: false, files: [("taken", "")], scene)
@@ -17,9 +17,9 @@ test "it prints ten questions, and the seed that makes them again" with scenario
 }
 
 // test/same_quiz_again.py pins many more quizzes, but this one shows what changed.
-test "a size and seed give the quiz and key that they always have" with scenarios {
+test "a size and seed give the quiz and key that are recorded for them" with scenarios {
   with_tool(() => {
-    expect run_command("-n 5 -s 3 --key") == CommandResult { stdout: first_release.utf8_lossy() }
+    expect run_command("-n 5 -s 3 --key") == CommandResult { stdout: recorded.utf8_lossy() }
   })
 }
 

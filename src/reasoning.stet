@@ -64,7 +64,7 @@ spec fn refutes(quiz: Quiz, choices: Fact, cited: [Fact]) -> Bool {
 }
 
 // Reports whether the evidence can be understood after the question at `place` has been quoted.
-// "Only Q2 could be B" doesn't say among which questions, so they have to be those that it counts.
+// Candidates answer a count, so they have to be drawn from just the questions that it counts.
 fn suits(quiz: Quiz, place: Place, evidence: Evidence) -> Bool {
   claim never panics
 

@@ -11,7 +11,7 @@ pub fn Choice.fact(self) -> Fact { Fact { place: @place, letters: Letters.only(@
 pub type Evidence =
   // "Q1 is B, and Q3 would be A."
   | listed(facts: List<Fact>)
-  // "Only Q2 and Q5 could be B", of the questions in `span`.
+  // "Among Q1–Q6, only Q2 and Q5 could be B."
   | candidates(span: Span, letters: Letters, places: List<Place>)
   // "There is no such letter", as none is 4 letters from C.
   | no_such_letter

@@ -27,12 +27,12 @@ The key, in solving order
      - If Q5 is E, then the last vowel is Q1. But Q5 would be E. So Q5 is not E.
      - If Q2 is E, then the last E is Q5. If Q5 is E, then the last vowel is Q1. But Q2 would be
        E, and Q5 would be E. So Q2 is not E.
-     - If Q3 is A or D, then exactly 2 or 3 of Q2–Q5 are E. But then only Q4 could be E. So Q3 is
-       not A or D. That leaves B for Q3.
+     - If Q3 is A or D, then exactly 2 or 3 of Q2–Q5 are E. But then among Q2–Q5, only Q4 could
+       be E. So Q3 is not A or D. That leaves B for Q3.
 
 2.   Q4 is E
-     - Q3 is B, which says that exactly 1 of Q2–Q5 is E. We know that only Q4 could be E. So Q4
-       is E.
+     - Q3 is B, which says that exactly 1 of Q2–Q5 is E. We know that among Q2–Q5, only Q4 could
+       be E. So Q4 is E.
 
 3.   Q2 is C
      - If Q2 is A, B or D, then the last E is Q1 or Q2, or there is none. But Q4 is E. So Q2 is
