@@ -1,5 +1,5 @@
 // These tests run the real main on a simulated machine.
-import server/scenarios { CommandResult, read_file, run_command, write_file }
+import server/scenarios { CommandResult, read_file, run_command, start_command, write_file }
 
 const recorded: [u8] = embed "golden/quiz-5-3.txt"
 
@@ -59,6 +59,16 @@ test "--out saves the whole sheet and key of the quiz that's asked for" with sce
     expect saved == CommandResult { stdout: names.map(name => "Saved {name}\n").join("") }
     expect names.filter_map(name => read_file("club/{name}"))
       == [sheet_page.draw(puzzle, edition)] + key_pages.draw(puzzle, edition)
+  })
+}
+
+test "--out saves every page even if nobody reads what it prints" with scenarios {
+  with_tool(() => {
+    tool = start_command("-n 20 -s 7 --out club")
+    tool.close_output()
+    expect tool.wait_for_exit(10s) == 1
+    names = ["quiz-20-7.svg", "quiz-20-7-key.svg", "quiz-20-7-key-2.svg"]
+    expect names.filter(name => read_file("club/{name}") is not none) == names
   })
 }
 
