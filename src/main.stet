@@ -21,6 +21,9 @@ Options is cli.Cli {
 }
 
 fn run(options: Options) {
+  // Printing can fail, as after `| head`, so no page waits on it to be saved.
+  claim before io.save(_, _) { io.write_stdout never called and Console.print never called }
+
   // A fresh seed is kept short enough to copy from a printed sheet.
   seed = options.seed else u64(Random.below(1_000_000))
   puzzle = maker.make(options.questions, seed)
