@@ -34,3 +34,4 @@
   the answers, for marking.
 - `--out` always saves the key, with or without `--key`. It makes the folder if it's missing, and
   replaces only the files of a quiz with the same size and seed.
+- `--out` lists its files once they're all saved. If one can't be saved, it names that one and stops.

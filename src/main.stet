@@ -39,16 +39,14 @@ fn run(options: Options) {
 
 // `stem` names the puzzle, so one quiz's files never replace another's.
 fn save(folder: Path, stem: Str, puzzle: Puzzle, edition: Str) {
-  io.make_folders(folder)
-  save_page(folder, "{stem}.svg", sheet_page.draw(puzzle, edition))
+  var pages: List<(Text, Text)> = [("{stem}.svg", sheet_page.draw(puzzle, edition))]
   for at, page in key_pages.draw(puzzle, edition) {
-    save_page(folder, if at == 0 { "{stem}-key.svg" } else { "{stem}-key-{at + 1}.svg" }, page)
+    pages.push((if at == 0 { "{stem}-key.svg" } else { "{stem}-key-{at + 1}.svg" }, page))
   }
-}
 
-fn save_page(folder: Path, name: Str, svg: Str) {
-  io.save("{folder}/{name}", svg)
-  io.write_stdout("Saved {name}\n")
+  io.make_folders(folder)
+  for (name, svg) in pages { io.save("{folder}/{name}", svg) }
+  io.write_stdout(pages.map(((name, _)) => "Saved {name}\n").join(""))
 }
 
 fn main() -> u8 {

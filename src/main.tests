@@ -93,3 +93,14 @@ test "a folder that can't be made is reported" with scenarios {
     expect failed.exit_code == 1 and failed.stdout == "" and failed.stderr.contains("taken")
   })
 }
+
+test "a page that can't be saved is reported, and nothing is listed as saved" with scenarios {
+  with_tool(() => {
+    // This puts a folder where the key belongs.
+    expect run_command("-n 5 -s 1 --out club/quiz-5-3-key.svg").exit_code == 0
+
+    failed = run_command("-n 5 -s 3 --out club")
+    expect failed.exit_code == 1 and failed.stdout == ""
+    expect failed.stderr.contains("club/quiz-5-3-key.svg")
+  })
+}
