@@ -89,8 +89,8 @@ test "--out replaces only the files of a quiz with the same size and seed" with 
 
 test "a folder that can't be made is reported" with scenarios {
   with_tool(() => {
-    failed = run_command("--out taken")
-    expect failed.exit_code == 1 and failed.stdout == "" and failed.stderr.contains("taken")
+    expect run_command("--out taken")
+      == CommandResult { exit_code: 1, stderr: "selfquiz: \"taken\": it isn't a folder\n" }
   })
 }
 
