@@ -1,5 +1,6 @@
 import cli
 import io
+import system
 import ./key_pages
 import ./maker { QuizSize }
 import ./plain_text
@@ -51,6 +52,6 @@ fn save(folder: Path, stem: Str, puzzle: Puzzle, edition: Str) {
 
 fn main() -> u8 {
   options = cli.read<Options>(program) catch e { return cli.report(e) }
-  run(options) catch e { return io.report(1, "{program}: {e}") }
+  run(options) catch e { return io.report(1, "{system.unquoted_line(program)}: {e}") }
   0
 }
