@@ -21,10 +21,13 @@ Build it with `stet build -o selfquiz`. Then:
 quiz-20-7-key-2.svg and so on. A quiz has 5 to 30 questions. Its size and seed are printed at its
 top, and give the same quiz again. The exit code is 2 for a wrong option, and 1 if output fails.
 
+The pages are laid out for Helvetica, Arial or Liberation Sans. If a viewer has none of those and
+uses a wider font, the key's lines can run into its grids.
+
 ## How sure it is
 
 **Checked on every quiz, by a check that's proved** (src/puzzles.stet, src/reasoning.stet). A quiz
-can't be printed or saved without passing, and it's proved of any quiz that passes that:
+that failed would stop the program before anything was printed or saved. For any quiz that passes:
 
 - Exactly one list of answers gets every question right.
 - Under that list, each question has exactly one true choice.
@@ -42,10 +45,12 @@ can't be printed or saved without passing, and it's proved of any quiz that pass
   A heading gives only right answers, and only once all the other choices have been crossed out.
 - The board that a section's grid is drawn from lacks just the choices crossed out so far.
 - A quiz has as many questions as were asked for, and no letter answers more than two fifths of them.
+- `--out` saves no page after it has begun to print, so closed output can't cut the key short.
 
 The proofs are about the program's own form of the questions, deductions and sections, and stop
-where those are put into words or drawn. Each paragraph of the key is one checked deduction. What
-makes a choice true is taken from `Question.is_true`.
+where those are put into words or drawn. So no sentence of the key is itself proved, though each
+paragraph is made from one checked deduction. What makes a choice true is taken from
+`Question.is_true`.
 
 **Only tested:**
 

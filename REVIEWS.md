@@ -14,7 +14,7 @@
 - What each claim permits. I found no way for a wrong quiz or deduction to pass the check, but the
   claims stop short of the key's words, which is where bug 1 is.
 
-### Bugs
+### Bugs, all since fixed
 1. **The key states things that are false.** `-n 5 -s 6 --key` establishes that Q5 is B, and then
    says "We know that only Q2 could be B". It means only Q2 of Q1–Q4, and should say so, as rules 3
    and 6 of NOTES.md require. Of seeds 0 to 999, such a sentence contradicts the answers in 36% of
