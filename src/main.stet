@@ -1,6 +1,6 @@
 import cli
 import io
-import system
+import system { Stdout }
 import ./key_pages
 import ./maker { QuizSize }
 import ./plain_text
@@ -23,7 +23,12 @@ Options is cli.Cli {
 
 fn run(options: Options) {
   // Printing can fail, as after `| head`, so no page waits on it to be saved.
-  claim before io.save(_, _) { io.write_stdout never called and Console.print never called }
+  claim before io.save(_, _) {
+    Stdout.write_unbuffered never called
+      and Stdout.write never called
+      and Console.print never called
+      and Console.line never called
+  }
 
   // A fresh seed is kept short enough to copy from a printed sheet.
   seed = options.seed else u64(Random.below(1_000_000))
