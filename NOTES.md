@@ -1,11 +1,7 @@
 # Notes
 
 ## Open questions
-- **What counts as a consistent list?** The spec doesn't say whether a list is spoiled when a second
-  choice is true beside the chosen one. Here it isn't: a list is consistent if every chosen choice is
-  true. That reading admits more lists, so a quiz with one solution under it has one under either.
-- **Must the opening deduction settle a whole answer?** Here it only has to cross out a choice with
-  nothing known beforehand. The first answer then follows within a few more deductions.
+None.
 
 ## Rules that must always hold
 1. There is exactly one way to get every question right.
@@ -15,9 +11,13 @@
    together they reach every answer.
 5. I can always get started: a quiz with no opening deduction is never handed out.
 6. The words on the sheet and in the key mean what the program reasoned about.
-7. A size and seed give the same quiz again, in every later version too.
+7. A size and seed, with a level or without one, give the same quiz again, in every later version too.
+8. A quiz is as hard as its label says: plain deductions finish an easy one, a medium one stalls
+   exactly once, and a hard one at least twice.
 
 ## Other rules
+- A list of answers is consistent if every chosen choice is true, even if a second choice is true too.
+- The opening deduction only has to cross out a choice, and needn't settle a whole answer.
 - Every question has five different choices, A to E, in no particular order.
 - Each next answer takes at most 6 deductions. A deduction looks at most one question ahead, as in
   "if Q1 is A then Q2 is B, and that can't be true". Choices that fail for a like reason share a
@@ -29,9 +29,23 @@
 - No letter is the answer to more than two fifths of the questions.
 - The limit of 5 questions leaves five to choose among, and 30 are as many as fit on one sheet.
 - Rule 7 covers the questions and their choices. The key's wording and the pages' layout may change.
-- Quizzes of different sizes are unrelated, even if they have the same seed.
+- Quizzes of different sizes or levels are unrelated, even if they have the same seed. The four
+  quizzes of one size and seed, at each level and without one, never have the same list of answers.
+- A rating depends on the questions and choices alone, whatever route the key takes.
+  - A plain deduction reads one question. It crosses out a letter, of any question, if no list made
+    from the letters still standing has that letter and gets that question right.
+  - A look-ahead is the key's "If… If… But". The choice has to name one letter for another question
+    by itself, so "Q4 is a vowel" names none, even once E is crossed out. Just those two choices are
+    then supposed, and nothing else that the first one says.
+  - When plain deductions run out with answers missing, that's a stall. Every look-ahead that's
+    possible at that moment is made at once, and then plain deductions go on.
+- Every size and seed has every level, made within a few seconds.
+- An easy quiz's key has no look-ahead, and a medium quiz's has none before its first answer. Those
+  are rules for `--level`: a quiz without one may be rated easy and have a key that looks ahead.
+- A quiz's level follows its seed wherever that's printed, as in "10 questions, seed 7, level hard".
+- `--rate` prints that line and the rating, and nothing else. It's a wrong option with `--key` or `--out`.
 - The SVG sheet names the foothold's question, upside down at its foot. The SVG key begins with all
   the answers, for marking.
 - `--out` always saves the key, with or without `--key`. It makes the folder if it's missing, and
-  replaces only the files of a quiz with the same size and seed.
+  replaces only the files of a quiz with the same size, seed and level.
 - `--out` lists its files once they're all saved. If one can't be saved, it names that one and stops.
