@@ -5,6 +5,7 @@ import ./key_pages
 import ./maker { QuizSize }
 import ./plain_text
 import ./puzzles { Puzzle }
+import ./rating
 import ./sheet_page
 
 const program = "selfquiz"
@@ -15,10 +16,15 @@ data Options {
   seed: u64?,                // make the same quiz again (default: a new one)
   key: Bool,                 // print the key after the quiz
   out: cli.File?,            // save the sheet and its key here as SVG, in place of printing
-}
+  rate: Bool,                // print how hard the quiz is, in place of the quiz
+} where not (rate and (key or out is not none)), "--rate can't be used with --key or --out"
 
 Options is cli.Cli {
-  questions as "-n --questions", seed as "-s --seed", key as "-k --key", out as "-o --out FOLDER"
+  questions as "-n --questions",
+  seed as "-s --seed",
+  key as "-k --key",
+  out as "-o --out FOLDER",
+  rate as "-r --rate"
 }
 
 fn run(options: Options) {
@@ -34,6 +40,11 @@ fn run(options: Options) {
   seed = options.seed else u64(Random.below(1_000_000))
   puzzle = maker.make(options.questions, seed)
   edition = "{options.questions} questions, seed {seed}"
+  if options.rate {
+    io.write_stdout("{edition}\nRating: {rating.rate(puzzle.quiz).name}\n")
+    return
+  }
+
   if options.out is some(folder) {
     save(folder.path(), "quiz-{options.questions}-{seed}", puzzle, edition)
     return

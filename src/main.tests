@@ -104,3 +104,30 @@ test "a page that can't be saved is reported, and nothing is listed as saved" wi
     expect failed.stderr.contains("club/quiz-5-3-key.svg")
   })
 }
+
+test "--rate prints the quiz's own line and its rating, and no more" with scenarios {
+  with_tool(() => {
+    (args, stdout) = each(
+      ("--seed 7 --rate", "10 questions, seed 7\nRating: easy\n"),
+      ("-n 10 -s 21 --rate", "10 questions, seed 21\nRating: medium\n"),
+      ("-n 30 -s 22 -r", "30 questions, seed 22\nRating: hard\n"),
+    )
+    expect run_command(args) == CommandResult { stdout }
+  })
+}
+
+test "--rate shows a fresh seed, which gives that rating again" with scenarios {
+  with_tool(() => {
+    printed = run_command("--rate")
+    seed = printed.stdout.lines()[0].strip_prefix("10 questions, seed ") else panic("no seed")
+    expect run_command("--seed {seed} --rate") == CommandResult { stdout: printed.stdout }
+  })
+}
+
+test "--rate is refused with --key or --out, and nothing is saved" with scenarios {
+  with_tool(() => {
+    refused = run_command("-s 7 --rate {each("--out club", "--key", "-k -o club")}")
+    expect refused.exit_code == 2 and refused.stdout == "" and refused.stderr.contains("--rate")
+    expect read_file("club/quiz-10-7.svg") is none
+  })
+}
