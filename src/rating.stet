@@ -49,7 +49,7 @@ fn is_plainly_wrong(quiz: Quiz, board: Board, choice: Choice) -> Bool {
 fn after_look_aheads(quiz: Quiz, stalled: Board) -> Board {
   var board = copy stalled
   for step in available_steps(quiz, stalled) {
-    if step.argument is :backfires(_, _, _) { board.learn_all(step.findings) }
+    if step.is_look_ahead() { board.learn_all(step.findings) }
   }
 
   board

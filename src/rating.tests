@@ -13,7 +13,7 @@ test "two questions that only name each other stall once" {
 
 test "a quiz whose key looks ahead is easy, if plain deductions would do" {
   puzzle = make(10, 7)
-  expect puzzle.steps.any(step => step.argument is :backfires(_, _, _))
+  expect puzzle.steps.any(step => step.is_look_ahead())
   expect rate(puzzle.quiz) == :easy
 }
 

@@ -17,10 +17,21 @@ pub data Attempt {
   near_miss: Int,  // How many more choices were crossed out on the way to getting stuck.
 }
 
-pub fn solve(quiz: Quiz) -> Attempt {
+// Where in a key there may be a look-ahead.
+pub type LookAheads = anywhere | after_first_answer | nowhere
+
+fn LookAheads.are_allowed_on(self, board: Board) -> Bool {
+  match self {
+    :anywhere => true
+    :after_first_answer => board.open_places().size < board.size()
+    :nowhere => false
+  }
+}
+
+pub fn solve(quiz: Quiz, look_aheads: LookAheads = :anywhere) -> Attempt {
   var board = Board.blank(quiz.size()), steps = List<Step>()
   loop {
-    (leads, explored) = explore(quiz, board)
+    (leads, explored) = explore(quiz, board, look_aheads.are_allowed_on(board))
     route = shortest_route(board, leads, explored) else return Attempt {
       steps,
       near_miss: board.choices_left() - explored.choices_left(),
@@ -41,11 +52,12 @@ pub fn solve(quiz: Quiz) -> Attempt {
 
 // Makes every deduction in sight until some question is settled. Returns them in order, with the
 // board that they leave.
-fn explore(quiz: Quiz, board: Board) -> (List<Step>, Board) {
+fn explore(quiz: Quiz, board: Board, may_look_ahead: Bool) -> (List<Step>, Board) {
   var explored = copy board, leads = List<Step>()
   for _ in 0..max_sweeps {
     lead_count = leads.size
     for step in take available_steps(quiz, explored) {
+      if step.is_look_ahead() and not may_look_ahead { continue }
       if step.findings.all(finding => explored.knows(finding)) { continue }
       explored.learn_all(step.findings)
       leads.push(step)

@@ -56,6 +56,8 @@ pub type Argument =
 
 pub data Step { argument: Argument, findings: List<Fact> }
 
+pub fn Step.is_look_ahead(self) -> Bool { @argument is :backfires(_, _, _) }
+
 // Returns all that the step takes as already established, which leaves out what it only supposes.
 pub fn Step.givens(self) -> List<Fact> {
   claim never panics
