@@ -5,7 +5,7 @@ import ./key_pages
 import ./maker { QuizSize }
 import ./plain_text
 import ./puzzles { Puzzle }
-import ./rating
+import ./rating { rate }
 import ./sheet_page
 
 const program = "selfquiz"
@@ -41,7 +41,8 @@ fn run(options: Options) {
   puzzle = maker.make(options.questions, seed)
   edition = "{options.questions} questions, seed {seed}"
   if options.rate {
-    io.write_stdout("{edition}\nRating: {rating.rate(puzzle.quiz).name}\n")
+    rating = rate(puzzle.quiz) else panic("a quiz with a key needs no guess")
+    io.write_stdout("{edition}\nRating: {rating.name}\n")
     return
   }
 

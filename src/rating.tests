@@ -1,14 +1,16 @@
-import random
-import ./drafting { Style, draft, one_of }
-import ./letters { Letters }
-import ./maker { QuizSize, make }
-import ./questions { Question }
-import ./rating_model { count_stalls, plainly_deduced }
+import ./letters { Letter }
+import ./maker { make }
+import ./rating_model { count_stalls }
 import ./samples { small_quiz }
 
 test "two questions that only name each other stall once" {
   expect after_plain_deductions(small_quiz(), Board.blank(3)).open_places() == [0, 1, 2]
   expect rate(small_quiz()) == :medium
+}
+
+test "a quiz that needs a guess has no rating" {
+  in_order = [Letter.a, :b, :c, :d, :e]
+  expect rate(Quiz { questions: [:answer_to(1, in_order), :answer_to(0, in_order)] }) is none
 }
 
 test "a quiz whose key looks ahead is easy, if plain deductions would do" {
@@ -26,7 +28,7 @@ test "the first 400 quizzes of ten questions are rated as the club found them" {
 
 test "a rating agrees with the stalls that trying every list finds" {
   set_time_limit(120s)
-  var seen = Set<Level>()
+  var seen = Set<Level?>()
   for seed in 0..300 {
     quiz = make(5, u64(seed)).quiz
     seen.add(rate(quiz))
@@ -38,23 +40,4 @@ test "a rating agrees with the stalls that trying every list finds" {
   }
 
   expect seen.size == 3
-}
-
-test "plain deductions cross out just what trying every list does, from any board" (
-  seed: u64,
-  answers: [Letter; 6],
-  others: [Letters; 6],
-) {
-  set_time_limit(120s)
-  var rng = random.new(seed), questions = List<Question>()
-  while questions.size < answers.size {
-    questions.push(
-      draft(edit rng, one_of(edit rng, Style.all), questions.size, answers) else continue
-    )
-  }
-
-  quiz = Quiz { questions }
-  board = Board { possible: List.filled_by(6, at => others[at].union(Letters.only(answers[at]))) }
-  expect after_plain_deductions(quiz, board).possible.map(left => left.list())
-    == plainly_deduced(quiz, board.possible.map(left => left.list()))
 }

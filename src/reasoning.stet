@@ -126,7 +126,7 @@ fn are_false(quiz: Quiz, choices: Fact, cited: [Fact]) -> Bool {
 }
 
 // Reports whether `choice` can't be true on this board.
-pub fn is_false(quiz: Quiz, board: Board, choice: Choice) -> Bool {
+fn is_false(quiz: Quiz, board: Board, choice: Choice) -> Bool {
   require board.size() == quiz.size() and choice.place < quiz.size()
   claim every answers: List<Letter> {
     if result and quiz.is_right_at(choice.place, answers) and board.allows(answers) {
