@@ -6,7 +6,8 @@ import ./letters { Letter }
 import ./merging { merge_rejections }
 import ./puzzles { Puzzle, certify }
 import ./questions { Place, Question, Quiz }
-import ./solver { Attempt, solve }
+import ./rating { Level, rate }
+import ./solver { Attempt, LookAheads, solve }
 import ./wording { prompt }
 
 // With fewer questions there aren't five to choose among, and more don't fit on one sheet.
@@ -18,8 +19,24 @@ const patience = 400
 // A quiz in the making. Whatever is altered, the hidden answers stay its only true choices.
 type Draft { answers: List<Letter>, questions: List<Question>, styles: List<Style> }
 
-// The same size and seed always give the same puzzle.
-pub fn make(size: QuizSize, seed: u64) -> Puzzle {
+fn Draft.quiz(self) -> Quiz { Quiz { questions: @questions } }
+
+table look_aheads_at(level: Level?) -> LookAheads {
+  some(:easy)         => :nowhere
+  some(:medium)       => :after_first_answer
+  some(:hard) or none => :anywhere
+}
+
+// These are further apart than any two sizes, so each size and level has a stream to itself.
+table first_stream(level: Level?) -> Int {
+  none          => 0
+  some(:easy)   => 100
+  some(:medium) => 200
+  some(:hard)   => 300
+}
+
+// The same size, seed and level always give the same puzzle.
+pub fn make(size: QuizSize, seed: u64, level: Level? = none) -> Puzzle {
   claim result.quiz.size() == size
 
   // No letter is the answer to more than two fifths of the questions.
@@ -27,13 +44,14 @@ pub fn make(size: QuizSize, seed: u64) -> Puzzle {
     5 * result.answers.count(answer => answer == letter) <= 2 * size
   }
 
-  // With one stream for all sizes, a short quiz would give away the start of a longer one.
-  var rng = random.stream(seed, size)
+  // With one stream for a seed, one quiz would give away the start of another.
+  var rng = random.stream(seed, first_stream(level) + size)
   loop {
     answers = List.filled_by(size, _ => one_of(edit rng, Letter.all))
     if is_lopsided(answers) { continue }
-    first = first_draft(edit rng, answers) else continue
-    (quiz, attempt) = improve(edit rng, first) else continue
+    var start = first_draft(edit rng, answers) else continue
+    if level is some(wanted) { start = steer(edit rng, start, wanted) else continue }
+    (quiz, attempt) = improve(edit rng, start, level) else continue
     return certify(quiz, answers, merge_rejections(quiz, attempt.steps)) catch flaw {
       panic("the solver's work has a flaw: {flaw}")
     }
@@ -78,26 +96,61 @@ fn Draft.fresh_question(self, edit rng: Rng, place: Place) -> (Style, Question)?
 
 fn max_per_style(size: Size) -> Int { 1 + size.ceil_div(10) }
 
-// Alters one question at a time, and keeps each change that doesn't set the solver back. Returns
-// none for a quiz that stays stuck, such as one that has no opening deduction.
-fn improve(edit rng: Rng, take start: Draft) -> (Quiz, Attempt)? {
+// Returns the draft with a fresh question at `place`.
+fn Draft.altered(self, edit rng: Rng, place: Place) -> Draft? {
+  (style, question) = try @fresh_question(edit rng, place)
+  var next = copy self
+  next.questions[place] = question
+  next.styles[place] = style
+  next
+}
+
+// Alters any question until the quiz has this rating, and keeps each change that doesn't take it
+// further away. It leaves the key to `improve`, since solving takes much longer than rating.
+fn steer(edit rng: Rng, take start: Draft, level: Level) -> Draft? {
+  var current = start, gap = distance(current.quiz(), level)
+  for _ in 0..patience {
+    if gap == 0 { return current }
+
+    place = rng.below(current.questions.size)
+    next = current.altered(edit rng, place) else continue
+    next_gap = distance(next.quiz(), level)
+    if next_gap > gap { continue }
+
+    current = next
+    gap = next_gap
+  }
+
+  none
+}
+
+// Counts the levels from a quiz's rating to `level`. A quiz that needs a guess is furthest of all.
+fn distance(quiz: Quiz, level: Level) -> Int {
+  rating = rate(quiz) else return Level.all.size
+  (Int(rating) - Int(level)).abs()
+}
+
+// Alters one question at a time, and keeps each change that doesn't set the solver back or take the
+// quiz off its level. Returns none for a quiz that stays stuck, such as one that has no opening
+// deduction.
+fn improve(edit rng: Rng, take start: Draft, level: Level? = none) -> (Quiz, Attempt)? {
+  look_aheads = look_aheads_at(level)
   var current = start, idle = 0
-  var best = solve(Quiz { questions: current.questions })
+  var best = solve(current.quiz(), look_aheads)
   while idle < patience {
     open = best.board.open_places()
-    if open.is_empty() { return (Quiz { questions: current.questions }, best) }
+    if open.is_empty() { return (current.quiz(), best) }
 
     idle += 1
     place = one_of(edit rng, open)
-    (style, question) = current.fresh_question(edit rng, place) else continue
-    var questions = copy current.questions
-    questions[place] = question
-    attempt = solve(Quiz { questions })
+    next = current.altered(edit rng, place) else continue
+    quiz = next.quiz()
+    if level is not none and rate(quiz) != level { continue }
+    attempt = solve(quiz, look_aheads)
     if progress(attempt) < progress(best) { continue }
 
     if attempt.board.open_places().size < open.size { idle = 0 }
-    current.questions = questions
-    current.styles[place] = style
+    current = next
     best = attempt
   }
 

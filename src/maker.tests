@@ -1,5 +1,7 @@
 import ./board { Board }
+import ./rating_model { count_stalls }
 import ./samples { answers_of }
+import ./stages { stages }
 
 // The limits in these tests are from NOTES.md, and not the code's constants, which could drift.
 const most_deductions_per_answer = 6
@@ -51,12 +53,7 @@ fn longest_wait(puzzle: Puzzle) -> Int {
   longest
 }
 
-test "any size and seed give a varied puzzle that never takes long to yield its next answer" (
-  size: QuizSize,
-  seed: u64,
-) {
-  set_time_limit(120s)
-  puzzle = make(size, seed)
+fn expect_within_limits(puzzle: Puzzle, size: QuizSize) {
   expect puzzle.answers.size == size
   for _, alike in puzzle.answers.group_by(answer => answer) { expect 100 * alike.size <= 40 * size }
 
@@ -66,6 +63,43 @@ test "any size and seed give a varied puzzle that never takes long to yield its 
   expect most_alike(puzzle.quiz) <= most_of_a_kind(size)
 
   expect longest_wait(puzzle) <= most_deductions_per_answer
+}
+
+test "any size and seed give a varied puzzle that never takes long to yield its next answer" (
+  size: QuizSize,
+  seed: u64,
+) {
+  set_time_limit(120s)
+  expect_within_limits(make(size, seed), size)
+}
+
+test "any level gives a puzzle with that rating, a key to suit it, and the same limits" (
+  size: QuizSize,
+  seed: u64,
+  level: Level,
+) {
+  set_time_limit(120s)
+  puzzle = make(size, seed, level)
+  expect rate(puzzle.quiz) == level
+  expect_within_limits(puzzle, size)
+
+  plain_steps = match level {
+    :easy => puzzle.steps.size
+    :medium => stages(puzzle)[0].end
+    :hard => 0
+  }
+
+  expect not puzzle.steps[..plain_steps].any(step => step.is_look_ahead())
+}
+
+test "trying every list finds no stall in an easy quiz, one in a medium one, and more in a hard one" {
+  set_time_limit(120s)
+  size = QuizSize(each(5, 6))
+  for seed in 0..15 {
+    expect count_stalls(make(size, u64(seed), :easy).quiz) == 0
+    expect count_stalls(make(size, u64(seed), :medium).quiz) == 1
+    expect count_stalls(make(size, u64(seed), :hard).quiz) >= 2
+  }
 }
 
 test "one kind of question appears as often as its limit allows, and no more" {
@@ -99,6 +133,26 @@ test "a seed repeats its puzzle, and another seed doesn't" {
 test "two sizes of one seed have unrelated answers" {
   seed = u64(each(0..5))
   expect make(10, seed).answers != make(15, seed).answers[..10]
+}
+
+test "the levels of one seed have unrelated answers" {
+  set_time_limit(120s)
+  levels: List<Level?> = [none, :easy, :medium, :hard]
+  var matches = 0, compared = 0
+  for seed in 0..25 {
+    lists = levels.map(level => make(10, u64(seed), level).answers)
+    for at, list in lists {
+      for other in lists[..at] {
+        for place, answer in list {
+          compared += 1
+          if other[place] == answer { matches += 1 }
+        }
+      }
+    }
+  }
+
+  // By chance one in five would match, give or take 1%. One pair alike would make it one in three.
+  expect 17 <= 100 * matches / compared <= 23
 }
 
 test "a quiz with no opening deduction is altered until it has one" {
