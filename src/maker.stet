@@ -44,11 +44,25 @@ pub fn make(size: QuizSize, seed: u64, level: Level? = none) -> Puzzle {
     5 * result.answers.count(answer => answer == letter) <= 2 * size
   }
 
+  // Two short quizzes can draw the same answers by chance, and then one's key would give away the
+  // other. So a level avoids the answers of those before it, and of the quiz without a level.
+  var puzzle = search(size, seed, none, []), taken = List<List<Letter>>()
+  wanted = level else return puzzle
+  for next in Level.all[..Int(wanted) + 1] {
+    taken.push(puzzle.answers)
+    puzzle = search(size, seed, next, taken)
+  }
+
+  puzzle
+}
+
+// Tries one list of answers after another, apart from those that are `taken`.
+fn search(size: QuizSize, seed: u64, level: Level?, taken: [List<Letter>]) -> Puzzle {
   // With one stream for a seed, one quiz would give away the start of another.
   var rng = random.stream(seed, first_stream(level) + size)
   loop {
     answers = List.filled_by(size, _ => one_of(edit rng, Letter.all))
-    if is_lopsided(answers) { continue }
+    if is_lopsided(answers) or taken.has(answers) { continue }
     var start = first_draft(edit rng, answers) else continue
     if level is some(wanted) { start = steer(edit rng, start, wanted) else continue }
     (quiz, attempt) = improve(edit rng, start, level) else continue

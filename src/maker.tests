@@ -155,6 +155,14 @@ test "the levels of one seed have unrelated answers" {
   expect 17 <= 100 * matches / compared <= 23
 }
 
+// Left to chance, each of these seeds has a different pair of levels with the same answers.
+test "no two levels of one seed have the same answers, even in the shortest quiz" {
+  seed = u64(each(601, 1683, 883, 612, 1070, 1259))
+  levels: List<Level?> = [none, :easy, :medium, :hard]
+  expect Set.of(levels.map(level => search(5, seed, level, []).answers)).size == 3
+  expect Set.of(levels.map(level => make(5, seed, level).answers)).size == 4
+}
+
 test "a quiz with no opening deduction is altered until it has one" {
   in_order = [Letter.a, :b, :c, :d, :e]
   questions = List.filled_by(5, place => Question.answer_to((place + 1) % 5, in_order))
