@@ -4,6 +4,7 @@ import ./maker { QuizSize, make }
 import ./page_fit { misfits }
 import ./puzzles { certify }
 import ./samples { answers_of, fact, small_quiz }
+import ./sheet_page
 import ./solver { solve }
 import ./steps { Choice }
 import ./svg_reading { labels, words }
@@ -48,6 +49,19 @@ test "a heading that gives many answers keeps clear of its grid and its paragrap
 test "the longest seed fits beside the title" {
   for page in draw(make(30, 1), "30 questions, seed 18446744073709551615") {
     expect misfits(page) == []
+  }
+}
+
+test "each level fits beside the title, whole, with a seed of any length" {
+  set_time_limit(120s)
+  puzzle = make(15, 1)
+  for level in ["easy", "medium", "hard"] {
+    for digits in 1..=20 {
+      edition = "30 questions, seed {"8".repeat(digits)}, level {level}"
+      for page in [sheet_page.draw(puzzle, edition)] + draw(puzzle, edition) {
+        expect misfits(page) == [] and words(page).contains(edition)
+      }
+    }
   }
 }
 

@@ -5,7 +5,7 @@ import ./key_pages
 import ./maker { QuizSize }
 import ./plain_text
 import ./puzzles { Puzzle }
-import ./rating { rate }
+import ./rating { Level, rate }
 import ./sheet_page
 
 const program = "selfquiz"
@@ -14,6 +14,7 @@ const program = "selfquiz"
 data Options {
   questions: QuizSize = 10,  // how many questions
   seed: u64?,                // make the same quiz again (default: a new one)
+  level: Level?,             // make a quiz that has this rating
   key: Bool,                 // print the key after the quiz
   out: cli.File?,            // save the sheet and its key here as SVG, in place of printing
   rate: Bool,                // print how hard the quiz is, in place of the quiz
@@ -22,6 +23,7 @@ data Options {
 Options is cli.Cli {
   questions as "-n --questions",
   seed as "-s --seed",
+  level as "-l --level LEVEL",
   key as "-k --key",
   out as "-o --out FOLDER",
   rate as "-r --rate"
@@ -38,8 +40,14 @@ fn run(options: Options) {
 
   // A fresh seed is kept short enough to copy from a printed sheet.
   seed = options.seed else u64(Random.below(1_000_000))
-  puzzle = maker.make(options.questions, seed)
-  edition = "{options.questions} questions, seed {seed}"
+  puzzle = maker.make(options.questions, seed, options.level)
+  var edition = "{options.questions} questions, seed {seed}"
+  var stem = "quiz-{options.questions}-{seed}"
+  if options.level is some(level) {
+    edition += ", level {level.name}"
+    stem += "-{level.name}"
+  }
+
   if options.rate {
     rating = rate(puzzle.quiz) else panic("a quiz with a key needs no guess")
     io.write_stdout("{edition}\nRating: {rating.name}\n")
@@ -47,7 +55,7 @@ fn run(options: Options) {
   }
 
   if options.out is some(folder) {
-    save(folder.path(), "quiz-{options.questions}-{seed}", puzzle, edition)
+    save(folder.path(), stem, puzzle, edition)
     return
   }
 

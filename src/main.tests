@@ -1,5 +1,6 @@
 // These tests run the real main on a simulated machine.
 import server/scenarios { CommandResult, read_file, run_command, start_command, write_file }
+import ./svg_reading { words }
 
 const recorded: [u8] = embed "golden/quiz-5-3.txt"
 
@@ -116,6 +117,21 @@ test "--rate prints the quiz's own line and its rating, and no more" with scenar
   })
 }
 
+test "--rate gives a quiz the level that was asked for" with scenarios {
+  set_time_limit(120s)
+  with_tool(() => {
+    (args, stdout) = each(
+      ("-n 30 -s 22 --level easy --rate", "30 questions, seed 22, level easy\nRating: easy\n"),
+      ("-n 5 -s 0 -l medium -r", "5 questions, seed 0, level medium\nRating: medium\n"),
+      (
+        "-n 30 -s 18446744073709551615 --level hard --rate",
+        "30 questions, seed 18446744073709551615, level hard\nRating: hard\n",
+      ),
+    )
+    expect run_command(args) == CommandResult { stdout }
+  })
+}
+
 test "--rate shows a fresh seed, which gives that rating again" with scenarios {
   with_tool(() => {
     printed = run_command("--rate")
@@ -129,5 +145,61 @@ test "--rate is refused with --key or --out, and nothing is saved" with scenario
     refused = run_command("-s 7 --rate {each("--out club", "--key", "-k -o club")}")
     expect refused.exit_code == 2 and refused.stdout == "" and refused.stderr.contains("--rate")
     expect read_file("club/quiz-10-7.svg") is none
+  })
+}
+
+test "--level prints that level's quiz and key, and names it after the seed" with scenarios {
+  with_tool(() => {
+    level = each(Level.all)
+    puzzle = maker.make(5, 7, level)
+    sheet = plain_text.sheet(puzzle, "5 questions, seed 7, level {level.name}")
+    expect run_command("-n 5 -s 7 --level {level.name} --key")
+      == CommandResult { stdout: sheet + "\n" + plain_text.answer_key(puzzle) }
+  })
+}
+
+test "anything but easy, medium or hard is refused as a level" with scenarios {
+  with_tool(() => {
+    refused =
+      run_command(each("--level expert", "--level Hard", "--level h", "--level=", "--level"))
+    expect refused.exit_code == 2 and refused.stdout == "" and refused.stderr.contains("level")
+  })
+}
+
+test "--out names the level in each file's name, and on each page" with scenarios {
+  set_time_limit(120s)
+  with_tool(() => {
+    saved = run_command("-n 15 -s 7 --level hard --out club")
+    puzzle = maker.make(15, 7, :hard)
+    edition = "15 questions, seed 7, level hard"
+    names = ["quiz-15-7-hard.svg", "quiz-15-7-hard-key.svg", "quiz-15-7-hard-key-2.svg"]
+    expect saved == CommandResult { stdout: names.map(name => "Saved {name}\n").join("") }
+    pages = names.filter_map(name => read_file("club/{name}"))
+    expect pages == [sheet_page.draw(puzzle, edition)] + key_pages.draw(puzzle, edition)
+    for page in pages { expect words(page).contains(edition) }
+  })
+}
+
+test "--out leaves the files of a seed's other levels alone" with scenarios {
+  with_tool(() => {
+    var pages = Map<Text, Text?>()
+    for level in ["-l easy", "", "-l medium", "-l hard"] {
+      for line in run_command("-n 5 -s 3 --out club {level}").stdout.lines() {
+        name = line.trim_prefix("Saved ")
+        pages[name] = read_file("club/{name}")
+      }
+    }
+
+    expect pages.size == 8
+    for name, page in pages { expect page is not none and read_file("club/{name}") == page }
+  })
+}
+
+test "the help lists --level with its levels, and --rate" with scenarios {
+  with_tool(() => {
+    help = run_command("--help").stdout
+    for word in ["-l, --level", "easy", "medium", "hard", "-r, --rate"] {
+      expect help.contains(word)
+    }
   })
 }
