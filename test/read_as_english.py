@@ -170,8 +170,9 @@ class Reader:
         self.require_known([(int(number) - 1, {letter}) for letter, number in re.findall(r"(\w) for Q(\d+)", leftovers)])
 
 
-def check(size, seed):
+def check(size, seed, level=None):
     command = [os.environ["PROGRAM"], "--questions", str(size), "--seed", str(seed), "--key"]
+    command += ["--level", level] if level else []
     sheet, key = subprocess.check_output(command, encoding="utf-8").split("The key, in solving order\n")
     reader = Reader(sheet)
     sections = [section.replace("\n       ", " ").split("\n     - ") for section in key.strip().split("\n\n")]
@@ -197,10 +198,18 @@ def check(size, seed):
             try:
                 reader.follow(paragraph, trials)
             except AssertionError as error:
-                raise SystemExit(f"{size} questions, seed {seed}: {error}\n{paragraph}")
+                raise SystemExit(f"{size} questions, seed {seed}, level {level}: {error}\n{paragraph}")
         reader.require_known(heading)
+
+    # A look-ahead is a paragraph with a second "If".
+    for section in {"easy": sections, "medium": sections[:1]}.get(level, []):
+        assert not any(". If " in paragraph for paragraph in section), f"{command} looks ahead"
 
 
 for size, seeds in [(5, 40), (7, 40), (10, 60), (17, 20), (30, 20)]:
     for seed in range(seeds):
         check(size, seed)
+
+for size, seeds in [(5, 8), (10, 12), (17, 4), (30, 3)]:
+    for seed, level in itertools.product(range(seeds), ["easy", "medium", "hard"]):
+        check(size, seed, level)

@@ -27,6 +27,12 @@ expect_text pages/quiz-30-1.svg Q30
 expect_text pages/quiz-30-1-key-2.svg 'page 2 of'
 python3 -c 'import sys, xml.dom.minidom; [xml.dom.minidom.parse(name) for name in sys.argv[1:]]' pages/*
 
+# The largest quiz has every level. This build isn't optimized, so slow/every_level.py times them.
+for level in easy medium hard; do
+  expect_exit 0 "$PROGRAM" --questions 30 --seed 18446744073709551615 --level $level --out pages
+  expect_text pages/quiz-30-18446744073709551615-$level-key-2.svg "level $level"
+done
+
 expect_exit 2 "$PROGRAM" --questions 31
 
 expect_exit 0 "$PROGRAM" --help
