@@ -8,6 +8,7 @@ import ./puzzles { Puzzle, certify }
 import ./questions { Place, Question, Quiz }
 import ./rating { Level, rate }
 import ./solver { Attempt, LookAheads, solve }
+import ./steps { has_no_look_ahead }
 import ./wording { prompt }
 
 // With fewer questions there aren't five to choose among, and more don't fit on one sheet.
@@ -44,6 +45,10 @@ pub fn make(size: QuizSize, seed: u64, level: Level? = none) -> Puzzle {
     5 * result.answers.count(answer => answer == letter) <= 2 * size
   }
 
+  // A quiz is as hard as its label says, and an easy one's key never looks ahead.
+  claim level is none or rate(result.quiz) == level
+  claim if level == :easy { has_no_look_ahead(result.steps) }
+
   // Two short quizzes can draw the same answers by chance, and then one's key would give away the
   // other. So a level avoids the answers of those before it, and of the quiz without a level.
   var puzzle = search(size, seed, none, []), taken = List<List<Letter>>()
@@ -58,6 +63,10 @@ pub fn make(size: QuizSize, seed: u64, level: Level? = none) -> Puzzle {
 
 // Tries one list of answers after another, apart from those that are `taken`.
 fn search(size: QuizSize, seed: u64, level: Level?, taken: [List<Letter>]) -> Puzzle {
+  claim level is none or rate(result.quiz) == level
+  claim if level == :easy { has_no_look_ahead(result.steps) }
+  claim not taken.has(result.answers)
+
   // With one stream for a seed, one quiz would give away the start of another.
   var rng = random.stream(seed, first_stream(level) + size)
   loop {
@@ -122,6 +131,8 @@ fn Draft.altered(self, edit rng: Rng, place: Place) -> Draft? {
 // Alters any question until the quiz has this rating, and keeps each change that doesn't take it
 // further away. It leaves the key to `improve`, since solving takes much longer than rating.
 fn steer(edit rng: Rng, take start: Draft, level: Level) -> Draft? {
+  claim if result is some(steered) { rate(steered.quiz()) == level }
+
   var current = start, gap = distance(current.quiz(), level)
   for _ in 0..patience {
     if gap == 0 { return current }
@@ -148,6 +159,11 @@ fn distance(quiz: Quiz, level: Level) -> Int {
 // quiz off its level. Returns none for a quiz that stays stuck, such as one that has no opening
 // deduction.
 fn improve(edit rng: Rng, take start: Draft, level: Level? = none) -> (Quiz, Attempt)? {
+  claim if result is some((quiz, attempt)) {
+    (level is none or rate((old start).quiz()) != level or rate(quiz) == level)
+      and (level != :easy or has_no_look_ahead(attempt.steps))
+  }
+
   look_aheads = look_aheads_at(level)
   var current = start, idle = 0
   var best = solve(current.quiz(), look_aheads)

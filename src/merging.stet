@@ -3,12 +3,14 @@
 import ./board { Fact }
 import ./conditions { conditions_of }
 import ./questions { Quiz, Span }
-import ./steps { Evidence, Step }
+import ./steps { Evidence, Step, has_no_look_ahead }
 
 // Choices of one question that fail for a like reason.
 type Rejection { choices: Fact, evidence: Evidence, is_about_named: Bool }
 
 pub fn merge_rejections(quiz: Quiz, steps: [Step]) -> List<Step> {
+  claim if has_no_look_ahead(steps) { has_no_look_ahead(result) }
+
   var merged = List<Step>()
 
   // No step of a run cites another, since none cites its own question. So they can be regrouped.

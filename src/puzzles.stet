@@ -147,6 +147,7 @@ spec fn is_explained(board: Board, steps: [Step], count: Int) -> Bool {
 // Fails with the first flaw that it finds, if these don't make a fair puzzle.
 pub fn certify(take quiz: Quiz, take answers: List<Letter>, take steps: List<Step>) -> Puzzle {
   claim if succeeds { result.quiz == old quiz and result.answers == old answers }
+  claim if succeeds { result.steps == old steps }
 
   if not has_one_true_choice_each(quiz, answers) { fail Flaw.not_one_true_choice }
   if steps.is_empty() or not is_opening(steps[0]) { fail Flaw.no_opening }

@@ -3,7 +3,7 @@ import ./board { Board, Fact }
 import ./deductions { available_steps }
 import ./letters { Letters }
 import ./questions { Quiz }
-import ./steps { Step }
+import ./steps { Step, has_no_look_ahead }
 
 // A quiz counts as stuck if its next answer would take more deductions than this.
 pub const max_steps_per_answer = 6
@@ -29,6 +29,8 @@ fn LookAheads.are_allowed_on(self, board: Board) -> Bool {
 }
 
 pub fn solve(quiz: Quiz, look_aheads: LookAheads = :anywhere) -> Attempt {
+  claim if look_aheads == :nowhere { has_no_look_ahead(result.steps) }
+
   var board = Board.blank(quiz.size()), steps = List<Step>()
   loop {
     (leads, explored) = explore(quiz, board, look_aheads.are_allowed_on(board))
@@ -53,6 +55,8 @@ pub fn solve(quiz: Quiz, look_aheads: LookAheads = :anywhere) -> Attempt {
 // Makes every deduction in sight until some question is settled. Returns them in order, with the
 // board that they leave.
 fn explore(quiz: Quiz, board: Board, may_look_ahead: Bool) -> (List<Step>, Board) {
+  claim may_look_ahead or has_no_look_ahead(result.0)
+
   var explored = copy board, leads = List<Step>()
   for _ in 0..max_sweeps {
     lead_count = leads.size
@@ -71,6 +75,8 @@ fn explore(quiz: Quiz, board: Board, may_look_ahead: Bool) -> (List<Step>, Board
 
 // Returns the fewest leads that settle one more question, if a person could be asked to find them.
 fn shortest_route(board: Board, leads: [Step], explored: Board) -> List<Step>? {
+  claim if has_no_look_ahead(leads) and result is some(found) { has_no_look_ahead(found) }
+
   settled = board.open_places().filter(place => explored.answer(place) is not none)
   routes =
     settled.map(place => route_to(Fact { place, letters: explored.possible[place] }, board, leads))

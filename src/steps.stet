@@ -58,6 +58,10 @@ pub data Step { argument: Argument, findings: List<Fact> }
 
 pub fn Step.is_look_ahead(self) -> Bool { @argument is :backfires(_, _, _) }
 
+pub spec fn has_no_look_ahead(steps: [Step]) -> Bool {
+  every step in steps { step.argument is not :backfires(_, _, _) }
+}
+
 // Returns all that the step takes as already established, which leaves out what it only supposes.
 pub fn Step.givens(self) -> List<Fact> {
   claim never panics
