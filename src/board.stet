@@ -48,6 +48,12 @@ pub spec fn Board.allows(self, answers: [Letter]) -> Bool {
     and every place in 0..answers.size { @possible[place].has(answers[place]) }
 }
 
+// Every letter that's left on this board is left on `other` too.
+pub spec fn Board.is_within(self, other: Board) -> Bool {
+  @possible.size == other.possible.size
+    and every place in 0..@possible.size { @possible[place].is_within(other.possible[place]) }
+}
+
 // Returns a question's answer, once it's the only letter left.
 pub fn Board.answer(self, place: Place) -> Letter? {
   require place < @size()

@@ -14,8 +14,18 @@ table level_for(stalls: Size) -> Level {
 
 // Returns none for a quiz that can't be finished without a guess.
 pub fn rate(quiz: Quiz) -> Level? {
+  spec first = after_plain_deductions(quiz, Board.blank(quiz.size()))
+  spec second = after_plain_deductions(quiz, after_look_aheads(quiz, first))
+  claim (result == :easy) == first.open_places().is_empty()
+  claim if result == :medium { second.open_places().is_empty() }
+  claim if result == :hard { not second.open_places().is_empty() }
+
   var board = after_plain_deductions(quiz, Board.blank(quiz.size())), stalls: Size = 0
   while not board.open_places().is_empty() {
+    invariant if stalls == 0 { board == first } else { not first.open_places().is_empty() }
+    invariant if stalls == 1 { board == second }
+    invariant if stalls > 1 { not second.open_places().is_empty() }
+
     unstuck = after_look_aheads(quiz, board)
     if unstuck == board { return none }
     board = after_plain_deductions(quiz, unstuck)
