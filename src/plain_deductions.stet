@@ -49,8 +49,6 @@ pub fn after_plain_deductions(quiz: Quiz, start: Board) -> Board {
 
   var board = copy start
   loop {
-    invariant board.is_within(start) and keeps_closed(quiz, start, board)
-
     before = copy board
     for source in 0..quiz.size() {
       invariant board.is_within(before) and keeps_closed(quiz, start, board)
@@ -58,9 +56,11 @@ pub fn after_plain_deductions(quiz: Quiz, start: Board) -> Board {
         every read_already in 0..source { tells_nothing(quiz, before, read_already) }
       }
 
+      // Reading a question that has no letter left empties the whole board.
       invariant every place in 0..source {
-        before.possible[place].is_empty() == false
-          or every left in board.possible { left.is_empty() }
+        if before.possible[place].is_empty() {
+          every left in board.possible { left.is_empty() }
+        }
       }
 
       spec last = board
@@ -118,12 +118,12 @@ fn if_right(quiz: Quiz, board: Board, choice: Choice) -> Board? {
   var supposed = copy board
   supposed.learn(choice.fact())
 
-  // No two of a choice's conditions count the same question, so each can be met by itself.
   conditions = conditions_of(quiz, choice.place, choice.letter)
   spec start = supposed
+
+  // No two of a choice's conditions count the same question, so each can be met by itself.
   prove are_apart(conditions)
   for at, condition in conditions {
-    invariant supposed.is_within(start)
     invariant every place in 0..start.size() {
       supposed.possible[place] == start.possible[place]
         or any done in conditions[..at] { done.span.has(place) }
@@ -134,11 +134,8 @@ fn if_right(quiz: Quiz, board: Board, choice: Choice) -> Board? {
     }
 
     if supposed.breaks(condition) { return none }
-    spec last = supposed
-    prove every place in condition.span.start..condition.span.end {
-      last.possible[place] == start.possible[place]
-    }
 
+    spec last = supposed
     take_up_slack(edit supposed, condition)
     prove if none_is_empty(start.possible) { leaves_room(supposed, start, condition) } by {
       room_is_left(start, last, supposed, condition)

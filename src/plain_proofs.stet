@@ -16,12 +16,6 @@ proof fn stays_within(quiz: Quiz, other: Board, before: Board, after: Board, sou
   }
 
   claim other.is_within(after)
-
-  prove every place in 0..other.size() {
-    every letter: Letter {
-      if other.possible[place].has(letter) { after.possible[place].has(letter) }
-    }
-  }
 }
 
 // The board's letters, with just `letter` left at `place`.
@@ -97,8 +91,6 @@ proof fn room_is_left(start: Board, before: Board, after: Board, condition: Cond
   require not before.breaks(condition)
   claim leaves_room(after, start, condition)
 
-  prove before.possible[condition.span.start..condition.span.end]
-    == start.possible[condition.span.start..condition.span.end]
   prove every place in 0..start.size() {
     every letter: Letter {
       if after.possible[place].has(letter) { can_meet(pinned(start, place, letter), condition) }

@@ -22,6 +22,7 @@ pub fn rate(quiz: Quiz) -> Level? {
 
   var board = after_plain_deductions(quiz, Board.blank(quiz.size())), stalls: Size = 0
   while not board.open_places().is_empty() {
+    // The first two stalls, if there are that many, are at `first` and `second`.
     invariant if stalls == 0 { board == first } else { not first.open_places().is_empty() }
     invariant if stalls == 1 { board == second }
     invariant if stalls > 1 { not second.open_places().is_empty() }
