@@ -1,6 +1,6 @@
 import ./letters { Letter }
 import ./maker { make }
-import ./rating_model { count_stalls }
+import ./rating_model { count_stalls, looked_ahead }
 import ./samples { small_quiz }
 
 test "two questions that only name each other stall once" {
@@ -40,4 +40,16 @@ test "a rating agrees with the stalls that trying every list finds" {
   }
 
   expect seen.size == 3
+}
+
+test "at each stall, the look-aheads cross out just what trying every list does" (seed: u64) {
+  set_time_limit(120s)
+  quiz = make(6, seed, :hard).quiz
+  var board = after_plain_deductions(quiz, Board.blank(6))
+  while not board.open_places().is_empty() {
+    unstuck = after_look_aheads(quiz, board)
+    expect unstuck.possible.map(left => left.list())
+      == looked_ahead(quiz, board.possible.map(left => left.list()))
+    board = after_plain_deductions(quiz, unstuck)
+  }
 }

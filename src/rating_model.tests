@@ -64,7 +64,7 @@ fn named_by(question: Question, letter: Letter) -> Choice? {
   }
 }
 
-fn looked_ahead(quiz: Quiz, standing: Standing) -> Standing {
+pub fn looked_ahead(quiz: Quiz, standing: Standing) -> Standing {
   lists = lists_from(standing)
   List.filled_by(quiz.size(), place => standing[place].filter(letter => {
     named = named_by(quiz.questions[place], letter) else return true
