@@ -22,7 +22,8 @@ None.
 - Each next answer takes at most 6 deductions. A deduction looks at most one question ahead, as in
   "if Q1 is A then Q2 is B, and that can't be true". Choices that fail for a like reason share a
   paragraph, but count as a deduction each.
-- A quiz is thrown away, and another begun, after 400 alterations that bring no new answer.
+- A quiz is thrown away, and another begun, after 400 alterations that bring no new answer. With a
+  level, it first has 400 alterations to reach that rating, or it's thrown away too.
 - No two questions of a quiz have the same words, and no one kind of question appears more than
   twice in up to 10 questions, 3 times in up to 20, or 4 times in up to 30. There are 13 kinds, as
   `Style` in src/drafting.stet lists them: "the first B" and "the first vowel" are different kinds.

@@ -16,6 +16,8 @@ Build it with `stet build -o selfquiz`. Then:
     ./selfquiz                           # prints a new quiz of 10 questions
     ./selfquiz --seed 7 --key            # prints quiz 7, and then its key
     ./selfquiz -n 20 --seed 7 --out club # saves a sheet of 20 questions and its key
+    ./selfquiz --level easy              # prints a new quiz for newcomers
+    ./selfquiz --seed 7 --rate           # says how hard quiz 7 is, with no spoilers
 
 `--out` saves A4 pages: the sheet as club/quiz-20-7.svg, and the key as quiz-20-7-key.svg,
 quiz-20-7-key-2.svg and so on. A quiz has 5 to 30 questions. Its size and seed are printed at its
@@ -23,6 +25,28 @@ top, and give the same quiz again. The exit code is 2 for a wrong option, and 1 
 
 The pages are laid out for Helvetica, Arial or Liberation Sans. If a viewer has none of those and
 uses a wider font, the key's lines can run into its grids.
+
+## Levels
+
+Most of the time, you can cross out a letter by reading just one question: "Whatever Q2 is, the
+first C is Q4 or later. So Q1 is not C." That's a *plain deduction*. When those run out with answers still
+missing, you've *stalled*, and have to *look ahead* to a second question: "If Q1 is A, then Q3 is B.
+If Q3 is B, then Q1 is C. But Q1 would be A." Make every look-ahead that's open to you at that
+moment, and then go back to plain deductions.
+
+| Level | Solving it | With `--level`, its key |
+|-|-|-|
+| easy | You never stall. | never looks ahead |
+| medium | You stall once. | finds its first answer without looking ahead |
+| hard | You stall twice or more, but never have to guess. | may look ahead from the start |
+
+`--level` (`-l`) makes a quiz at one of these levels. The level is printed after the seed, and you
+need both to get that quiz again. It's in the files' names too, as in quiz-10-7-hard.svg. One seed
+gives four unrelated quizzes, one at each level and one without, so you can hand them out together.
+
+`--rate` (`-r`) prints the rating of the quiz that the other options give, in place of the quiz. It
+can't be used with `--key` or `--out`. A rating goes by the questions alone. A key takes short cuts,
+so it may look ahead where you needn't, even in a quiz without a level that's rated easy.
 
 ## How sure it is
 
@@ -45,6 +69,11 @@ that failed would stop the program before anything was printed or saved. For any
   A heading gives only right answers, and only once all the other choices have been crossed out.
 - The board that a section's grid is drawn from lacks just the choices crossed out so far.
 - A quiz has as many questions as were asked for, and no letter answers more than two fifths of them.
+- A quiz that's made at a level has that rating, and an easy one's key has no look-ahead.
+- The rating's plain deductions cross out just the letters that reading one question at a time can,
+  in whatever order. A quiz is rated easy exactly when they finish it. It's rated medium only if one
+  round of look-aheads lets them finish, and hard only if it doesn't. Finding those look-aheads is
+  only tested.
 - `--out` saves no page after it has begun to print, so closed output can't cut the key short.
 
 The proofs are about the program's own form of the questions, deductions and sections, and stop
@@ -54,14 +83,20 @@ paragraph is made from one checked deduction. What makes a choice true is taken 
 
 **Only tested:**
 
-- That the printed words say the same as that form. test/read_as_english.py reads 180 quizzes and
+- That the printed words say the same as that form. test/read_as_english.py reads 261 quizzes and
   keys from their English alone, and checks each choice and each sentence.
 - That the SVG pages hold those words, that the sheet's hint names the question that the key starts
   from, and that each mark in the key's grids is in its own cell.
 - That no text on a page overlaps other text or runs off it, by the widths of Helvetica and Arial.
   The title is in a serif font, so for that these widths are only close.
 - That a size and seed give the same quiz as in the first release. test/same_quiz_again.py holds
-  fingerprints of 861 quizzes, of every size.
+  fingerprints of 861 quizzes, of every size, and of 78 more at the three levels.
 - That the search always finds a quiz that passes, with no two questions alike, few of any one kind,
   and at most 6 deductions to each next answer.
+- That the rating finds every look-ahead, and no others. On quizzes of 5 and 6 questions, it's
+  compared with a slow model that tries every list of answers.
+- That a medium quiz's key reaches its first answer without a look-ahead.
+- That a seed's four quizzes have unrelated answers, and never the same list of them.
+- That every size has every level within a few seconds, which slow/every_level.py times. The longest
+  wait is for a hard quiz of 30 questions: in 6,000 seeds, 0.16 s on average and 1.3 s at worst.
 - That `--out` saves every page, and leaves other quizzes' files alone.
