@@ -29,9 +29,9 @@ uses a wider font, the key's lines can run into its grids.
 ## Levels
 
 Most of the time, you can cross out a letter by reading just one question: "Whatever Q2 is, the
-first C is Q4 or later. So Q1 is not C." That's a *plain deduction*. When those run out with answers still
-missing, you've *stalled*, and have to *look ahead* to a second question: "If Q1 is A, then Q3 is B.
-If Q3 is B, then Q1 is C. But Q1 would be A." Make every look-ahead that's open to you at that
+first C is Q4 or later. So Q1 is not C." That's a *plain deduction*. When those run out with answers
+still missing, you've *stalled*, and have to *look ahead* to a second question: "If Q1 is A, then Q3
+is B. If Q3 is B, then Q1 is C. But Q1 would be A." Make every look-ahead that's open to you at that
 moment, and then go back to plain deductions.
 
 | Level | Solving it | With `--level`, its key |
