@@ -1,7 +1,11 @@
 # Notes
 
 ## Open questions
-None.
+- **What if a plain deduction needs a look-ahead's result?** The key was asked to put look-aheads last
+  in each section, but rule 3 forbids using a crossed-out choice early. In `-n 5 -s 3 --key`, "only Q4
+  could be E" rests on the look-ahead that shows Q2 is not E. Rule 3 wins, so that look-ahead stays in
+  front. This isn't rare: about 4 in 10 keys of ten questions still have a look-ahead before a plain
+  deduction. Is that all right? To be rid of it, sections would have to be split, or quizzes changed.
 
 ## Rules that must always hold
 1. There is exactly one way to get every question right.
@@ -41,12 +45,19 @@ None.
   - When plain deductions run out with answers missing, that's a stall. Every look-ahead that's
     possible at that moment is made at once, and then plain deductions go on.
 - Every size and seed has every level, made within a few seconds.
+- Each section of the key gives its plain deductions first and its look-aheads last, and each kind
+  keeps the order in which it was found. If a plain deduction rests on a look-ahead, then that one and
+  any look-aheads before it come just ahead of the first plain deduction that needs it.
+  - The order changes nothing else: a section has the same deductions, each once, and the same heading
+    and grid. So a look-ahead can follow the paragraph that gives the section's answer.
+  - "That leaves D for Q1" ends the section, whichever paragraph is last. It's left out for an answer
+    that one of the section's paragraphs states.
 - An easy quiz's key has no look-ahead, and a medium quiz's has none before its first answer. Those
   are rules for `--level`: a quiz without one may be rated easy and have a key that looks ahead.
 - A quiz's level follows its seed wherever that's printed, as in "10 questions, seed 7, level hard".
 - `--rate` prints that line and the rating, and nothing else. It's a wrong option with `--key` or `--out`.
-- The SVG sheet names the foothold's question, upside down at its foot. The SVG key begins with all
-  the answers, for marking.
+- The SVG sheet names the question that the key's first paragraph starts from, upside down at its
+  foot. The SVG key begins with all the answers, for marking.
 - `--out` always saves the key, with or without `--key`. It makes the folder if it's missing, and
   replaces only the files of a quiz with the same size, seed and level.
 - `--out` lists its files once they're all saved. If one can't be saved, it names that one and stops.
