@@ -23,9 +23,9 @@ pub fn sections(puzzle: Puzzle) -> List<Section> {
 }
 
 fn section(puzzle: Puzzle, stage: Stage) -> Section {
-  var paragraphs = puzzle.steps[stage.start..stage.end].map(step => paragraph(puzzle.quiz, step))
-  by_elimination =
-    stage.answers.filter(answer => not announces(puzzle.steps[stage.end - 1], answer))
+  steps = puzzle.steps[stage.start..stage.end]
+  var paragraphs = steps.map(step => paragraph(puzzle.quiz, step))
+  by_elimination = stage.answers.filter(answer => not steps.any(step => announces(step, answer)))
   if not by_elimination.is_empty() {
     left = by_elimination.map(answer => "{answer.letter.text} for {question_label(answer.place)}")
     paragraphs[paragraphs.size - 1] += " That leaves {series(left, "and")}."

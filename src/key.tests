@@ -12,6 +12,20 @@ test "the small quiz's key" {
   expect written[1].paragraphs == ["Q1 is C, which says that Q2 is A."]
 }
 
+test "a section that runs on past its answer ends with the closing sentence, if it needs one" {
+  var steps = solve(small_quiz()).steps
+  steps.swap(4, 5)
+  steps[4].continues_stage = true
+  steps[6].continues_stage = true
+  written = sections(certify(small_quiz(), answers_of("CAD"), steps))
+  expect written[0].paragraphs[3].ends_with("So Q1 is not E.")
+  expect written[0].paragraphs[4].ends_with("So Q3 is not A. That leaves C for Q1.")
+  expect written[1].paragraphs == [
+    "Q1 is C, which says that Q2 is A.",
+    "If Q3 is B, then exactly 3 answers are A. But Q3 would be B. So Q3 is not B.",
+  ]
+}
+
 test "a key gives each answer once, and ends with the whole board settled" (
   size: QuizSize,
   seed: u64,

@@ -1,4 +1,4 @@
-// Divides a puzzle's steps into stages, each of which ends with a new answer.
+// Divides a puzzle's steps into stages, each of which reaches a new answer.
 import ./board { Board }
 import ./letters { Letter }
 import ./puzzles { Puzzle, is_crossed_out }
@@ -20,21 +20,23 @@ pub fn stages(puzzle: Puzzle) -> List<Stage> {
   claim every place in 0..puzzle.quiz.size() { is_announced(place, result) }
 
   var done = List<Stage>(), board = Board.blank(puzzle.quiz.size()), start: Size = 0
+  var before = copy board
   for at, step in puzzle.steps {
     invariant shows_progress(board, puzzle, at) and board.allows(puzzle.answers)
     invariant start <= at and start == end_of(done) and are_in_order(done)
     invariant every stage in done { is_faithful(stage, puzzle) }
-    invariant every place in 0..board.size() {
-      board.answer(place) is none or is_announced(place, done)
+    invariant every place in 0..before.size() {
+      before.answer(place) is none or is_announced(place, done)
     }
 
-    before = copy board
     board.learn_all(step.findings)
+    if puzzle.steps.get(at + 1) is some(next) and next.continues_stage { continue }
     answers = new_answers(before, board)
     if answers.is_empty() { continue }
 
     done.push(Stage { start, end: at + 1, answers, board })
     start = at + 1
+    before = copy board
   }
 
   done
