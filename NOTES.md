@@ -23,7 +23,7 @@
 - A list of answers is consistent if every chosen choice is true, even if a second choice is true too.
 - The opening deduction only has to cross out a choice, and needn't settle a whole answer.
 - Every question has five different choices, A to E, in no particular order.
-- Each next answer takes at most 6 deductions. A deduction looks at most one question ahead, as in
+- A section of the key has at most 6 deductions. A deduction looks at most one question ahead, as in
   "if Q1 is A then Q2 is B, and that can't be true". Choices that fail for a like reason share a
   paragraph, but count as a deduction each.
 - A quiz is thrown away, and another begun, after 400 alterations that bring no new answer. With a

@@ -44,3 +44,8 @@ test "the key doesn't say that only Q2 could be B when Q5 is B too" {
     "Q5 is B, which says that exactly 1 of Q1–Q4 is B. We know that among Q1–Q4, only Q2 could be B. So Q2 is B.",
   ]
 }
+
+test "a plain deduction stays behind the look-ahead that it needs, and passes the others" {
+  expect sections(make(5, 14))[0].paragraphs.map(paragraph => paragraph.cut(',').0)
+    == ["If Q4 is B", "If Q4 is E", "Q4 is A", "If Q5 is A", "If Q5 is E"]
+}

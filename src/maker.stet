@@ -4,6 +4,7 @@ import random { Rng }
 import ./drafting { Style, draft, one_of }
 import ./letters { Letter }
 import ./merging { merge_rejections }
+import ./ordering { in_key_order }
 import ./puzzles { Puzzle, certify }
 import ./questions { Place, Question, Quiz }
 import ./rating { Level, rate }
@@ -75,8 +76,12 @@ fn search(size: QuizSize, seed: u64, level: Level?, taken: [List<Letter>]) -> Pu
     var start = first_draft(edit rng, answers) else continue
     if level is some(wanted) { start = steer(edit rng, start, wanted) else continue }
     (quiz, attempt) = improve(edit rng, start, level) else continue
-    return certify(quiz, answers, merge_rejections(quiz, attempt.steps)) catch flaw {
+    solved = certify(quiz, answers, merge_rejections(quiz, attempt.steps)) catch flaw {
       panic("the solver's work has a flaw: {flaw}")
+    }
+
+    return certify(quiz, answers, in_key_order(solved)) catch flaw {
+      panic("the key's order has a flaw: {flaw}")
     }
   }
 }

@@ -1,4 +1,4 @@
-import ./board { Board }
+import ./key { Section, sections }
 import ./rating_model { count_stalls }
 import ./samples { answers_of }
 import ./stages { stages }
@@ -39,18 +39,16 @@ fn most_alike(quiz: Quiz) -> Int {
   Style.all.map(kind => kinds.count(other => other == kind)).max() else panic("there are no kinds")
 }
 
-// Returns the most deductions that any one answer takes. A merged step has one for each choice.
+// Returns the most deductions that any one section has. A merged step has one for each choice.
 fn longest_wait(puzzle: Puzzle) -> Int {
-  var board = Board.blank(puzzle.quiz.size()), waited = 0, longest = 0
-  for step in puzzle.steps {
-    open = board.open_places()
-    board.learn_all(step.findings)
-    waited += if step.argument is :impossible(choices, _) { choices.letters.size() } else { 1 }
-    longest = max(longest, waited)
-    if board.open_places() != open { waited = 0 }
-  }
+  waits = stages(puzzle)
+    .map(
+      stage => puzzle.steps[stage.start..stage.end].sum(
+        step => if step.argument is :impossible(choices, _) { choices.letters.size() } else { 1 }
+      )
+    )
 
-  longest
+  waits.max() else panic("there are no stages")
 }
 
 fn expect_within_limits(puzzle: Puzzle, size: QuizSize) {
@@ -90,6 +88,43 @@ test "any level gives a puzzle with that rating, a key to suit it, and the same 
   }
 
   expect not puzzle.steps[..plain_steps].any(step => step.is_look_ahead())
+}
+
+// Splits a section's words into its plain paragraphs, its look-aheads and its closing sentence.
+fn parts_of(section: Section) -> (List<Text>, List<Text>, Text?) {
+  (body, closing) = section.paragraphs.join("\n").cut_text(" That leaves ")
+  paragraphs = body.lines().map(line => "{line}")
+  (
+    paragraphs.filter(paragraph => not paragraph.contains(". If ")),
+    paragraphs.filter(paragraph => paragraph.contains(". If ")),
+    closing.map(words => "{words}"),
+  )
+}
+
+fn expect_only_reordered(size: QuizSize, seed: u64, level: Level?) {
+  puzzle = make(size, seed, level)
+  steps = merge_rejections(puzzle.quiz, solve(puzzle.quiz, look_aheads_at(level)).steps)
+  as_solved = sections(certify(puzzle.quiz, puzzle.answers, steps))
+  expect sections(puzzle).map(section => (section.heading(), section.board, parts_of(section)))
+    == as_solved.map(section => (section.heading(), section.board, parts_of(section)))
+}
+
+test "the key's order changes no section's heading, board, paragraphs or closing sentence" (
+  size: QuizSize,
+  seed: u64,
+  level: Level?,
+) {
+  set_time_limit(120s)
+  expect_only_reordered(size, seed, level)
+}
+
+// Only about one key in 40,000 is like these.
+test "look-aheads that move past a section's answer stay in that section" {
+  (size, seed, at) = each((5, 152, 1), (7, 5896, 2))
+  expect_only_reordered(QuizSize(size), u64(seed), none)
+  paragraphs = sections(make(QuizSize(size), u64(seed)))[at].paragraphs
+  last = paragraphs[paragraphs.size - 1]
+  expect last.contains(". If ") and not last.contains("That leaves")
 }
 
 test "trying every list finds no stall in an easy quiz, one in a medium one, and more in a hard one" {

@@ -1,0 +1,46 @@
+import ./board { Fact }
+import ./samples { fact }
+import ./steps { Choice }
+
+// These both cross out A for the question at `place`. Only what they cite and find matters here.
+fn plain(place: Size, cited: [Fact] = []) -> Step {
+  Step { argument: :impossible(fact(place, "A"), :listed(cited)), findings: [not_a(place)] }
+}
+
+fn look_ahead(place: Size, cited: [Fact] = []) -> Step {
+  forced = Choice { place: 9, letter: :a }
+  Step {
+    argument: :backfires(Choice { place, letter: :a }, forced, :listed(cited)),
+    findings: [not_a(place)],
+  }
+}
+
+fn not_a(place: Size) -> Fact { fact(place, "BCDE") }
+
+fn order_of(steps: [Step], known: [Fact] = []) -> List<Size> {
+  plain_first(steps, Board.knowing(10, known)).map(step => step.first_place())
+}
+
+test "plain steps go first, and each kind keeps its order" {
+  expect order_of([look_ahead(0), plain(1), look_ahead(2), plain(3, [not_a(1)])]) == [1, 3, 0, 2]
+}
+
+test "steps that are all of one kind, or have their look-aheads last, stay as they are" {
+  expect order_of([]) == []
+  expect order_of([plain(1), plain(0)]) == [1, 0]
+  expect order_of([look_ahead(1), look_ahead(0)]) == [1, 0]
+  expect order_of([plain(1), look_ahead(0)]) == [1, 0]
+}
+
+test "a look-ahead stays just ahead of the first plain step that needs it, and the rest go last" {
+  expect order_of([look_ahead(0), look_ahead(1), plain(2), plain(3, [not_a(0)]), plain(4)])
+    == [2, 0, 3, 4, 1]
+}
+
+test "a look-ahead that's needed keeps the earlier ones ahead of it" {
+  expect order_of([look_ahead(0), look_ahead(1), plain(2, [not_a(1)])]) == [0, 1, 2]
+}
+
+test "what an earlier section established holds no look-ahead back" {
+  expect order_of([look_ahead(0), plain(1, [not_a(2)])], [not_a(2)]) == [1, 0]
+}
