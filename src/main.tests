@@ -2,7 +2,12 @@
 import server/scenarios { CommandResult, read_file, run_command, start_command, write_file }
 import ./svg_reading { words }
 
-const recorded: [u8] = embed "golden/quiz-5-3.txt"
+const golden = embed "golden/"
+
+fn recorded(name: Str) -> Text {
+  (_, bytes) = golden.first_where(file => file.0 == name) else panic("{name} isn't recorded")
+  bytes.utf8_lossy()
+}
 
 fn with_tool(scene: fn()) {
   scenarios.run(main, autostart: false, files: [("taken", "")], scene)
@@ -20,7 +25,38 @@ test "it prints ten questions, and the seed that makes them again" with scenario
 // test/same_quiz_again.py pins many more quizzes, but this one shows what changed.
 test "a size and seed give the quiz and key that are recorded for them" with scenarios {
   with_tool(() => {
-    expect run_command("-n 5 -s 3 --key") == CommandResult { stdout: recorded.utf8_lossy() }
+    expect run_command("-n 5 -s 3 --key") == CommandResult { stdout: recorded("quiz-5-3.txt") }
+  })
+}
+
+test "the key gives each section's plain deductions first, at any level or none" with scenarios {
+  with_tool(() => {
+    (args, name) = each(
+      ("-s 11 --key", "quiz-10-11.txt"),
+      ("-n 5 -s 50 --key", "quiz-5-50.txt"),
+      ("-n 5 -s 142 --key", "quiz-5-142.txt"),
+      ("-n 5 -s 99 -l medium --key", "quiz-5-99-medium.txt"),
+      ("-n 5 -s 66 -l hard --key", "quiz-5-66-hard.txt"),
+      ("-n 5 -s 7 -l easy --key", "quiz-5-7-easy.txt"),
+    )
+    expect run_command(args) == CommandResult { stdout: recorded(name) }
+  })
+}
+
+test "the saved key has the same order" with scenarios {
+  with_tool(() => {
+    expect run_command("-s 11 --out club").exit_code == 0
+    var unread = words(read_file("club/quiz-10-11-key.svg") else panic("no key"))
+    for part in [
+      "Whatever Q6 is",
+      "Whatever Q8 is",
+      "If Q1 is C",
+      "So Q1 is not C. If Q1 is A",
+      "If Q1 is B",
+      "So Q1 is not B. That leaves D for Q1.",
+    ] {
+      unread = unread.cut_text(part).1 else panic("the key lacks: {part}")
+    }
   })
 }
 

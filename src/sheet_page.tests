@@ -1,5 +1,6 @@
 import ./key
 import ./maker { QuizSize, make }
+import ./ordering { in_key_order }
 import ./page_fit { misfits }
 import ./puzzles { certify }
 import ./samples { answers_of, small_quiz }
@@ -53,6 +54,16 @@ test "if the opening looks one question ahead, the hint names the one that it st
   puzzle = certify(small_quiz(), answers_of("CAD"), solve(small_quiz()).steps)
   expect key.sections(puzzle)[0].paragraphs[0].starts_with("If Q1 is A, then Q2 is B. If Q2")
   expect words(draw(puzzle, "an edition")).ends_with("There is a foothold in Q1.")
+}
+
+test "if a plain deduction moves ahead of the opening, the hint names its question" {
+  var steps = solve(small_quiz()).steps
+  about_q3 = steps.remove(5)
+  steps.insert(1, about_q3)
+  solved = certify(small_quiz(), answers_of("CAD"), steps)
+  puzzle = certify(solved.quiz, solved.answers, in_key_order(solved))
+  expect key.sections(puzzle)[0].paragraphs[0].starts_with("If Q3 is A")
+  expect words(draw(puzzle, "an edition")).ends_with("There is a foothold in Q3.")
 }
 
 test "the longest question, in every place, still leaves room between rows" {

@@ -4,6 +4,7 @@
 The proofs are about the program's own data, and this checks the words that stand for it. It shares
 no code with the program. A sentence becomes a test of a list of answers, such as "ABBED".
 """
+import copy
 import itertools
 import os
 import random
@@ -104,6 +105,15 @@ def hold(facts, answers):
     return all(answers[at] in allowed for at, allowed in facts)
 
 
+def is_look_ahead(paragraph):
+    """A look-ahead is a paragraph with a second "If"."""
+    return ". If " in paragraph
+
+
+class TooEarly(AssertionError):
+    """The key uses something that it hasn't established yet."""
+
+
 class Reader:
     """Follows a key with a pencil, and believes only what has been shown so far."""
 
@@ -120,7 +130,8 @@ class Reader:
     def require_known(self, facts, supposed=()):
         for at, allowed in facts:
             left = self.board[at].intersection(*(guess for place, guess in supposed if place == at))
-            assert left <= allowed, f"Q{at + 1} is used too early"
+            if not left <= allowed:
+                raise TooEarly(f"Q{at + 1} is used too early")
 
     def says(self, chosen, text, trials):
         """Checks that the choices say this, and returns it as a test."""
@@ -169,6 +180,14 @@ class Reader:
             self.board[at] &= allowed
         self.require_known([(int(number) - 1, {letter}) for letter, number in re.findall(r"(\w) for Q(\d+)", leftovers)])
 
+    def could_follow(self, paragraph):
+        """Reports whether all that a later paragraph cites is known already."""
+        try:
+            copy.deepcopy(self).follow(paragraph.partition(" That leaves ")[0], [])
+        except TooEarly:
+            return False
+        return True
+
 
 def check(size, seed, level=None):
     command = [os.environ["PROGRAM"], "--questions", str(size), "--seed", str(seed), "--key"]
@@ -194,16 +213,19 @@ def check(size, seed, level=None):
     assert {answers for answers in trials if all(reader.is_right(at, answers) for at in range(size))} == {solution}
 
     for heading, (_, *paragraphs) in zip(headings, sections):
-        for paragraph in paragraphs:
+        for at, paragraph in enumerate(paragraphs):
             try:
+                next_plain = next((later for later in paragraphs[at:] if not is_look_ahead(later)), None)
+                if is_look_ahead(paragraph) and next_plain:
+                    assert not reader.could_follow(next_plain), "that could have come later"
+                assert "That leaves" not in paragraph or at == len(paragraphs) - 1, "that doesn't end its section"
                 reader.follow(paragraph, trials)
             except AssertionError as error:
                 raise SystemExit(f"{size} questions, seed {seed}, level {level}: {error}\n{paragraph}")
         reader.require_known(heading)
 
-    # A look-ahead is a paragraph with a second "If".
     for section in {"easy": sections, "medium": sections[:1]}.get(level, []):
-        assert not any(". If " in paragraph for paragraph in section), f"{command} looks ahead"
+        assert not any(is_look_ahead(paragraph) for paragraph in section), f"{command} looks ahead"
 
 
 for size, seeds in [(5, 40), (7, 40), (10, 60), (17, 20), (30, 20)]:
@@ -213,3 +235,7 @@ for size, seeds in [(5, 40), (7, 40), (10, 60), (17, 20), (30, 20)]:
 for size, seeds in [(5, 8), (10, 12), (17, 4), (30, 3)]:
     for seed, level in itertools.product(range(seeds), ["easy", "medium", "hard"]):
         check(size, seed, level)
+
+# In these, look-aheads follow the paragraph that gives their section's answer.
+check(5, 152)
+check(7, 5896)
