@@ -23,6 +23,7 @@ pub fn stages(puzzle: Puzzle) -> List<Stage> {
   var before = copy board
   for at, step in puzzle.steps {
     invariant shows_progress(board, puzzle, at) and board.allows(puzzle.answers)
+    invariant before.size() == board.size()
     invariant start <= at and start == end_of(done) and are_in_order(done)
     invariant every stage in done { is_faithful(stage, puzzle) }
     invariant every place in 0..before.size() {
