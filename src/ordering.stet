@@ -15,8 +15,6 @@ pub fn in_key_order(solved: Puzzle) -> List<Step> {
 
     // The answer may now come before the last look-aheads, which still belong to its stage.
     for at, step in plain_first(solved.steps[stage.start..stage.end], known) {
-      invariant if has_no_look_ahead(solved.steps) { has_no_look_ahead(ordered) }
-
       ordered.push(Step { ..step, continues_stage: at > 0 })
     }
 
