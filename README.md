@@ -48,6 +48,16 @@ gives four unrelated quizzes, one at each level and one without, so you can hand
 can't be used with `--key` or `--out`. A rating goes by the questions alone. A key takes short cuts,
 so it may look ahead where you needn't, even in a quiz without a level that's rated easy.
 
+## The key's order
+
+The key has a section for each next answer. A section gives its plain deductions first and its
+look-aheads last, and a closing sentence such as "That leaves D for Q1" comes at its very end.
+
+But the key never uses anything before it's established. So when a plain deduction rests on what a
+look-ahead crossed out, that look-ahead comes just before it, along with any that were found earlier.
+That happens somewhere in about 4 in 10 keys of ten questions. For a short example, see
+`-n 5 --seed 14 --key`.
+
 ## How sure it is
 
 **Checked on every quiz, by a check that's proved** (src/puzzles.stet, src/reasoning.stet). A quiz
@@ -59,7 +69,8 @@ that failed would stop the program before anything was printed or saved. For any
   whatever the rest of the quiz says.
 - So does each link in it. A choice that it calls forced is forced, what comes after "But" refutes
   the choice before it, and it then crosses out just the choices that it began by supposing.
-- Each fact that a deduction cites is one that it supposes, or that earlier ones have established.
+- Each fact that a deduction cites is one that it supposes, or that earlier ones have established,
+  in the order that the key gives them.
 - The first deduction crosses out a choice with nothing known, none crosses out a right answer, and
   together they reach every answer.
 
@@ -67,6 +78,8 @@ that failed would stop the program before anything was printed or saved. For any
 
 - The key's sections take those deductions in order, and every question's answer is in a heading.
   A heading gives only right answers, and only once all the other choices have been crossed out.
+- Reordering a section's deductions keeps each of them once, the plain ones in their order and the
+  look-aheads in theirs. That they then stay in that section is only tested.
 - The board that a section's grid is drawn from lacks just the choices crossed out so far.
 - A quiz has as many questions as were asked for, and no letter answers more than two fifths of them.
 - A quiz that's made at a level has that rating, and an easy one's key has no look-ahead.
@@ -83,8 +96,10 @@ paragraph is made from one checked deduction. What makes a choice true is taken 
 
 **Only tested:**
 
-- That the printed words say the same as that form. test/read_as_english.py reads 261 quizzes and
+- That the printed words say the same as that form. test/read_as_english.py reads 263 quizzes and
   keys from their English alone, and checks each choice and each sentence.
+- That a look-ahead comes before a plain deduction of its section only where it has to, and that the
+  order changes no section's heading, grid, paragraphs or closing sentence.
 - That the SVG pages hold those words, that the sheet's hint names the question that the key starts
   from, and that each mark in the key's grids is in its own cell.
 - That no text on a page overlaps other text or runs off it, by the widths of Helvetica and Arial.
@@ -92,7 +107,7 @@ paragraph is made from one checked deduction. What makes a choice true is taken 
 - That a size and seed give the same quiz as in the first release. test/same_quiz_again.py holds
   fingerprints of 861 quizzes, of every size, and of 78 more at the three levels.
 - That the search always finds a quiz that passes, with no two questions alike, few of any one kind,
-  and at most 6 deductions to each next answer.
+  and at most 6 deductions in each section of its key.
 - That the rating finds every look-ahead, and no others. On quizzes of 5 and 6 questions, it's
   compared with a slow model that tries every list of answers.
 - That a medium quiz's key reaches its first answer without a look-ahead.
