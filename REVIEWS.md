@@ -35,3 +35,38 @@
   question, unless they come under a new option.
 - NOTES.md's first question needs no decision for correctness: each quiz has one solution under
   either reading.
+
+## 2027-01-08, review after the levels and the key's new order
+
+### What was tried
+- 40,800 quizzes with keys, of every size, at each level and without one. None panicked. Each is the
+  quiz that it was before the key was reordered, with the same headings, paragraphs and closing
+  sentences. Each rating agrees with a separate model that reads only the sheet's English.
+- 2,808 saved quizzes, including the longest seed. The key's pages hold the printed key's words in
+  order, and the hint names its first question. The slowest quiz took 0.3 s to make. I looked at a
+  sheet and a key page of the largest in Chromium.
+- Odd options and folders, links, a folder in a page's place, six runs into one folder at once, full
+  or closed output, and saving over an older version's pages.
+- What each claim permits. In a copy, all 75 claims were still proved when the command ignored `-n`
+  and `--level`, and a quiz counted as finished with Q1 unanswered. The program does neither, but
+  README.md didn't name those gaps.
+
+### Bugs
+None found.
+
+### For the owner
+- **Look-aheads still come early in many keys.** (NOTES.md's open question.) Of 1,000 seeds at ten
+  questions, some section has one before a plain deduction in 42% of keys without a level, 38% at
+  medium and 70% at hard. Without a level, 6% open with one, as `-s 0 --key` does. Only
+  `--level easy` spares newcomers for certain.
+- **Should saving again remove a leftover page?** `-n 20 -s 231 --out club` had three key pages before
+  the reordering, and now has two. Saved over the old copy, it leaves "page 3 of 3" beside "page 2 of
+  2", with no warning. Whoever prints the folder gets the last section twice. Nothing on it is false.
+- **A few hard quizzes stall a solver only once.** The rating counts fewer look-aheads than README.md's
+  "every look-ahead that's open to you" suggests. It counts those that a key can make, as was asked.
+  Counting more would change the quizzes of some seeds, against rule 7.
+  - "Q4 is a vowel" names no answer, even once E is crossed out, as NOTES.md says. If it did, and so
+    did any choice with just one of its letters left, 4 of 1,000 hard quizzes of ten questions would
+    be medium, such as `-s 513 -l hard`.
+  - A count names no answer, even "exactly 4 of Q2–Q5 are A", which NOTES.md doesn't say. If it did,
+    10 of 10,200 hard quizzes would be medium, such as `-s 1270 -l hard`, by Q7's choice E.
