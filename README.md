@@ -67,10 +67,9 @@ that failed would stop the program before anything was printed or saved. For any
 - Under that list, each question has exactly one true choice.
 - Each deduction follows from the facts that it cites and the one or two questions that it quotes,
   whatever the rest of the quiz says.
-- So does each link in it. A choice that it calls forced is forced, what comes after "But" refutes
-  the choice before it, and it then crosses out just the choices that it began by supposing.
-- Each fact that a deduction cites is one that it supposes, or that earlier ones have established,
-  in the order that the key gives them.
+- Each part of an "If… But… So" holds too. A second "If" follows from the first, what comes after
+  "But" contradicts the last "If", and "So" crosses out just what the first "If" supposed.
+- A deduction cites only what it supposes itself, or what has been established earlier in the key.
 - The first deduction crosses out a choice with nothing known, none crosses out a right answer, and
   together they reach every answer.
 
@@ -78,28 +77,30 @@ that failed would stop the program before anything was printed or saved. For any
 
 - The key's sections take those deductions in order, and every question's answer is in a heading.
   A heading gives only right answers, and only once all the other choices have been crossed out.
-- Reordering a section's deductions keeps each of them once, the plain ones in their order and the
-  look-aheads in theirs. That they then stay in that section is only tested.
-- The board that a section's grid is drawn from lacks just the choices crossed out so far.
+- Moving a section's look-aheads toward its end loses no deduction and repeats none. The plain
+  deductions keep their order, and so do the look-aheads. That they stay in their section is only
+  tested.
+- A section's grid rules out just the choices that have been crossed out so far.
 - A quiz has as many questions as were asked for, and no letter answers more than two fifths of them.
-- A quiz that's made at a level has that rating, and an easy one's key has no look-ahead.
-- The rating's plain deductions cross out just the letters that reading one question at a time can,
-  in whatever order. A quiz is rated easy exactly when they finish it. It's rated medium only if one
-  round of look-aheads lets them finish, and hard only if it doesn't. Finding those look-aheads is
-  only tested.
+- A quiz that's made at a level gets that rating, and an easy one's key has no look-ahead.
+- In rating a quiz, the program finds every plain deduction, and no false one. It rates the quiz easy
+  exactly when those finish it. Otherwise, it rates it medium only if one round of look-aheads lets
+  them finish, and hard only if it doesn't. Finding those look-aheads, and telling whether the quiz is
+  finished, are only tested.
 - `--out` saves no page after it has begun to print, so closed output can't cut the key short.
 
-The proofs are about the program's own form of the questions, deductions and sections, and stop
-where those are put into words or drawn. So no sentence of the key is itself proved, though each
-paragraph is made from one checked deduction. What makes a choice true is taken from
-`Question.is_true`.
+Both lists are about the questions, deductions and sections as the program holds them. The proofs
+start after your options are read, and stop before anything is put into words or drawn. So no sentence
+of the key is itself proved, though each paragraph is made from one checked deduction. They take the
+meaning of each question from `Question.is_true`, in src/questions.stet.
 
 **Only tested:**
 
-- That the printed words say the same as that form. test/read_as_english.py reads 263 quizzes and
-  keys from their English alone, and checks each choice and each sentence.
-- That a look-ahead comes before a plain deduction of its section only where it has to, and that the
-  order changes no section's heading, grid, paragraphs or closing sentence.
+- That the size, seed and level that you give are the ones used, and the ones printed on the quiz.
+- That the printed words say what was checked. test/read_as_english.py reads 263 quizzes and keys
+  from their English alone, and checks each choice and each sentence.
+- That look-aheads come as late as "The key's order" says, and that moving them changes no section's
+  heading, grid, paragraphs or closing sentence.
 - That the SVG pages hold those words, that the sheet's hint names the question that the key starts
   from, and that each mark in the key's grids is in its own cell.
 - That no text on a page overlaps other text or runs off it, by the widths of Helvetica and Arial.
