@@ -70,3 +70,40 @@ None found.
     be medium, such as `-s 513 -l hard`.
   - A count names no answer, even "exactly 4 of Q2–Q5 are A", which NOTES.md doesn't say. If it did,
     10 of 10,200 hard quizzes would be medium, such as `-s 1270 -l hard`, by Q7's choice E.
+
+## 2027-01-08, review of how the keys read, and of the pages at each level
+
+### What was tried
+- 68,000 keys from new seeds, of every size and level, followed sentence by sentence with the reader
+  in test/read_as_english.py. The last review compared the reordered keys, and didn't follow them.
+  None uses a fact early, has a paragraph that adds nothing, or has over 6 deductions in a section.
+  Each heading gives just the new answers, and easy and medium keys keep their rules on look-aheads.
+- Whether a paragraph agrees with all that the key has shown before it, and not just with what it
+  cites. That found the first two points for the owner.
+- 2,080 saved quizzes of every size and level, with short and long seeds. Every sheet has the printed
+  quiz's words, and every mark in 35,617 grids agrees with the key's English. On all 6,553 pages,
+  measured in Chromium, no text collides or leaves the margins. I printed three pages to PDF.
+- Whether one quiz gives away another, across sizes, levels and nearby seeds. Their answers agree
+  only as often as chance would have it. 2,000 runs without a seed, eight at a time, drew 1,998 seeds.
+- Rule 7. 2,600 quizzes are the same as in the first release, and a `stet release` build prints the
+  same 10,400 quizzes and keys as a `stet build` one.
+- About 50 spellings of options and folder names, such as `-rs7`, `-s 010`, a repeated option and a
+  name that isn't UTF-8. Also saving over a page that's cut short, open or a named pipe, and saving
+  from a folder that has been deleted.
+
+### Bugs
+None found.
+
+### For the owner
+- **Should "only … could be" leave out what's already crossed out?** `-s 53 -l easy --key`, section 6,
+  says "So Q2 is not A", and in the next paragraph, "among Q2–Q5, only Q2 could be A". `-s 114 --key`
+  has the heading "Q8 is E", and in the next section, "only Q5, Q6 and Q8 could be A". The claim on
+  `Evidence.facts` takes these words to mean only that no other question could be, so they're true and
+  the conclusions hold. But read aloud, the key seems to contradict itself. Of seeds 0 to 999 at ten
+  questions, 9% of keys without a level have such a sentence, and 11% of easy ones.
+- **Should a look-ahead be put plainly when its second "If" is already crossed out?** `-s 14 --key`
+  opens by showing that Q4 is A, B or C. It then says "If Q2 is B, then Q4 is E. If Q4 is E, then…",
+  where "But Q4 is not E" would do. README.md allows a needless look-ahead, but newcomers lose the
+  thread at these. Of the same seeds without a level, 14% of keys have one, and 6% in the first section.
+- **Will anyone print on US Letter?** From Chromium, a page takes one sheet of A4, as README.md says,
+  but two of Letter. The sheet's hint and the working grid's last row go onto the second.
