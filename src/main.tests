@@ -43,6 +43,14 @@ test "the key gives each section's plain deductions first, at any level or none"
   })
 }
 
+test "the key doesn't say that a question could be what it has ruled out" with scenarios {
+  with_tool(() => {
+    (args, name) =
+      each(("-s 53 -l easy --key", "quiz-10-53-easy.txt"), ("-s 114 --key", "quiz-10-114.txt"))
+    expect run_command(args) == CommandResult { stdout: recorded(name) }
+  })
+}
+
 test "the saved key has the same order" with scenarios {
   with_tool(() => {
     expect run_command("-s 11 --out club").exit_code == 0
