@@ -8,6 +8,7 @@ import ./ordering { in_key_order }
 import ./puzzles { Puzzle, certify }
 import ./questions { Place, Question, Quiz }
 import ./rating { Level, rate }
+import ./restating { has_current_candidates }
 import ./solver { Attempt, LookAheads, solve }
 import ./steps { has_no_look_ahead }
 import ./wording { prompt }
@@ -50,6 +51,9 @@ pub fn make(size: QuizSize, seed: u64, level: Level? = none) -> Puzzle {
   claim level is none or rate(result.quiz) == level
   claim if level == :easy { has_no_look_ahead(result.steps) }
 
+  // The key never goes back on its word.
+  claim has_current_candidates(result.steps)
+
   // Two short quizzes can draw the same answers by chance, and then one's key would give away the
   // other. So a level avoids the answers of those before it, and of the quiz without a level.
   var puzzle = search(size, seed, none, []), taken = List<List<Letter>>()
@@ -66,6 +70,7 @@ pub fn make(size: QuizSize, seed: u64, level: Level? = none) -> Puzzle {
 fn search(size: QuizSize, seed: u64, level: Level?, taken: [List<Letter>]) -> Puzzle {
   claim level is none or rate(result.quiz) == level
   claim if level == :easy { has_no_look_ahead(result.steps) }
+  claim has_current_candidates(result.steps)
   claim not taken.has(result.answers)
 
   // With one stream for a seed, one quiz would give away the start of another.

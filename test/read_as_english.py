@@ -87,15 +87,21 @@ def searched(side, label, size):
     return range(places(label)[0] + 1, size) if side == "after" else range(places(label)[0])
 
 
+def read_candidates(text, size):
+    """Reads a "could be" as the questions that it's about, those that it names, and its letters."""
+    if m := re.fullmatch(rf"(?:then )?(?:(?:among {PLACES}, )?only {PLACES}|none of {PLACES}|no answer) could be {WHAT}", text):
+        return places(m[1] or m[3] or "") or range(size), places(m[2] or ""), letters(m[4])
+
+
 def read_facts(text, size):
     """Reads a flat assertion as (place, possible letters) pairs.
 
     It takes the words as they stand, with no help from the sentences around them. So "only" is
     about the whole quiz, unless they name a part of it.
     """
-    if m := re.fullmatch(rf"(?:then )?(?:(?:among {PLACES}, )?only {PLACES}|none of {PLACES}|no answer) could be {WHAT}", text):
-        among = places(m[1] or m[3] or "") or range(size)
-        return [(at, set(LETTERS) - letters(m[4])) for at in among if at not in places(m[2] or "")]
+    if candidates := read_candidates(text, size):
+        among, named, wanted = candidates
+        return [(at, set(LETTERS) - wanted) for at in among if at not in named]
     clause = rf"{PLACES} (?:is|are|would be) {WHAT}"
     assert re.fullmatch(rf"{clause}(?:, (?:and )?{clause})*", text), f"can't read: {text}"
     return [(at, letters(what)) for named, what in re.findall(clause, text) for at in places(named)]
@@ -127,10 +133,12 @@ class Reader:
     def is_right(self, at, answers):
         return self.labels[at][answers[at]] in self.true_labels[at](answers)
 
+    def left(self, at, supposed):
+        return self.board[at].intersection(*(guess for place, guess in supposed if place == at))
+
     def require_known(self, facts, supposed=()):
         for at, allowed in facts:
-            left = self.board[at].intersection(*(guess for place, guess in supposed if place == at))
-            if not left <= allowed:
+            if not self.left(at, supposed) <= allowed:
                 raise TooEarly(f"Q{at + 1} is used too early")
 
     def says(self, chosen, text, trials):
@@ -160,7 +168,12 @@ class Reader:
             elif m := re.fullmatch(r"(?:So|Either way,|In each case,) (.*)", sentence):
                 found = read_facts(m[1], self.size)
             elif sentence != "But there is no such letter":
-                cited = read_facts(re.fullmatch(r"(?:But|We know that) (.*)", sentence)[1], self.size)
+                evidence = re.fullmatch(r"(?:But|We know that) (.*)", sentence)[1]
+                cited = read_facts(evidence, self.size)
+                if candidates := read_candidates(evidence, self.size):
+                    _, named, wanted = candidates
+                    for at in named:
+                        assert self.left(at, chosen) & wanted, f"Q{at + 1} couldn't be that"
 
         found = found or read_facts(said, self.size)
         if is_refutation:
