@@ -18,6 +18,7 @@
 7. A size and seed, with a level or without one, give the same quiz again, in every later version too.
 8. A quiz is as hard as its label says: plain deductions finish an easy one, a medium one stalls
    exactly once, and a hard one at least twice.
+9. No "could be" in the key names a choice that the key has already crossed out.
 
 ## Other rules
 - A list of answers is consistent if every chosen choice is true, even if a second choice is true too.
@@ -52,6 +53,9 @@
     and grid. So a look-ahead can follow the paragraph that gives the section's answer.
   - "That leaves D for Q1" ends the section, whichever paragraph is last. It's left out for an answer
     that one of the section's paragraphs states.
+- A "could be" names just the questions that can still have that letter, or a vowel, given all that
+  the key has shown before the paragraph and the one or two choices that the paragraph supposes.
+  Shortening that list moves no paragraph.
 - An easy quiz's key has no look-ahead, and a medium quiz's has none before its first answer. Those
   are rules for `--level`: a quiz without one may be rated easy and have a key that looks ahead.
 - A quiz's level follows its seed wherever that's printed, as in "10 questions, seed 7, level hard".

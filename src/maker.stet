@@ -8,7 +8,7 @@ import ./ordering { in_key_order }
 import ./puzzles { Puzzle, certify }
 import ./questions { Place, Question, Quiz }
 import ./rating { Level, rate }
-import ./restating { has_current_candidates }
+import ./restating { has_current_candidates, narrow_candidates }
 import ./solver { Attempt, LookAheads, solve }
 import ./steps { has_no_look_ahead }
 import ./wording { prompt }
@@ -85,7 +85,7 @@ fn search(size: QuizSize, seed: u64, level: Level?, taken: [List<Letter>]) -> Pu
       panic("the solver's work has a flaw: {flaw}")
     }
 
-    return certify(quiz, answers, in_key_order(solved)) catch flaw {
+    return certify(quiz, answers, narrow_candidates(size, in_key_order(solved))) catch flaw {
       panic("the key's order has a flaw: {flaw}")
     }
   }

@@ -90,10 +90,15 @@ test "any level gives a puzzle with that rating, a key to suit it, and the same 
   expect not puzzle.steps[..plain_steps].any(step => step.is_look_ahead())
 }
 
+// What a "could be" names depends on where its paragraph stands.
+fn without_candidates(paragraph: Str) -> Text {
+  paragraph.split_text(". ").filter(sentence => not sentence.contains("could be")).join(". ")
+}
+
 // Splits a section's words into its plain paragraphs, its look-aheads and its closing sentence.
 fn parts_of(section: Section) -> (List<Text>, List<Text>, Text?) {
   (body, closing) = section.paragraphs.join("\n").cut_text(" That leaves ")
-  paragraphs = body.lines().map(line => "{line}")
+  paragraphs = body.lines().map(line => without_candidates(line))
   (
     paragraphs.filter(paragraph => not paragraph.contains(". If ")),
     paragraphs.filter(paragraph => paragraph.contains(". If ")),

@@ -1,9 +1,43 @@
-// What a step may say, given all that the key has shown before it.
-import ./board { Fact }
+// Restates each step, given all that the key has shown before it. The solver found it on another
+// board, and cited as little as would do. This comes before the last `puzzles.certify`.
+import ./board { Board, Fact }
 import ./letters { Letter }
 import ./puzzles { is_crossed_out }
 import ./questions { Place }
-import ./steps { Evidence, Step }
+import ./steps { Argument, Evidence, Step, has_no_look_ahead }
+
+// Leaves out of each "could be" the questions that no longer could. The steps have to be in their
+// final order, since a shorter list rests on more of those before it.
+pub fn narrow_candidates(quiz_size: Size, steps: [Step]) -> List<Step> {
+  claim has_current_candidates(result)
+  claim if has_no_look_ahead(steps) { has_no_look_ahead(result) }
+
+  var restated = List<Step>(), board = Board.blank(quiz_size)
+  for step in steps {
+    argument: Argument = match step.argument {
+      :outright(source) => :outright(source)
+      :no_slack(choice, evidence) => :no_slack(choice, narrowed(evidence, board, []))
+      :impossible(choices, evidence) => :impossible(choices, narrowed(evidence, board, [choices]))
+      :backfires(choice, forced, evidence) =>
+        :backfires(choice, forced, narrowed(evidence, board, [choice.fact(), forced.fact()]))
+    }
+
+    restated.push(Step { ..step, argument })
+    board.learn_all(step.findings)
+  }
+
+  restated
+}
+
+fn narrowed(evidence: Evidence, board: Board, supposed: [Fact]) -> Evidence {
+  :candidates(span, letters, _) = evidence else return evidence
+  places = span.places().filter(
+    place => board.possible[place].overlaps(letters)
+      and supposed.all(guess => guess.place != place or guess.letters.overlaps(letters))
+  )
+
+  :candidates(span, letters, places)
+}
 
 // Each "could be" names just the questions that still could, at that point in the key.
 pub spec fn has_current_candidates(steps: [Step]) -> Bool {
