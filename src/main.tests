@@ -51,6 +51,30 @@ test "the key doesn't say that a question could be what it has ruled out" with s
   })
 }
 
+test "the key doesn't look ahead to a choice that it has crossed out" with scenarios {
+  with_tool(() => {
+    (args, name) = each(
+      ("-s 14 --key", "quiz-10-14.txt"),
+      ("-n 5 -s 283 --key", "quiz-5-283.txt"),
+      ("-n 5 -s 83 --key", "quiz-5-83.txt"),
+      ("-n 5 -s 152 --key", "quiz-5-152.txt"),
+    )
+    expect run_command(args) == CommandResult { stdout: recorded(name) }
+  })
+}
+
+test "the saved key is worded as the printed one is" with scenarios {
+  with_tool(() => {
+    (seed, sentences) = each(
+      (114, "But then among Q4–Q8, only Q5 and Q6 could be A. So Q7 is not D."),
+      (14, "If Q2 is B, then Q4 is E. But Q4 is not E. So Q2 is not B."),
+    )
+    expect run_command("-s {seed} --out club").exit_code == 0
+    page = read_file("club/quiz-10-{seed}-key.svg") else panic("no key")
+    expect words(page).contains(sentences)
+  })
+}
+
 test "the saved key has the same order" with scenarios {
   with_tool(() => {
     expect run_command("-s 11 --out club").exit_code == 0

@@ -25,8 +25,7 @@ The key, in solving order
      - Whatever Q3 is, Q2 is 0 letters from A, 2 letters from B, 1 letter from C, 4 letters from
        D or 3 letters from E. In each case, Q2 is A, B or D.
      - If Q1 is C, then Q2 is C. But Q2 is not C. So Q1 is not C.
-     - If Q1 is A, then Q2 is E. If Q2 is E, then no answer is E. But Q2 would be E. So Q1 is not
-       A.
+     - If Q1 is A, then Q2 is E. But Q2 is not E. So Q1 is not A.
      - If Q1 is B, then Q2 is A. If Q2 is A, then exactly 4 answers are E. But then only Q3, Q4
        and Q5 could be E. So Q1 is not B.
      - If Q4 is E, then Q5 is B. If Q5 is B, then the last vowel before Q5 is Q3. But Q4 would be
