@@ -8,7 +8,7 @@ import ./ordering { in_key_order }
 import ./puzzles { Puzzle, certify }
 import ./questions { Place, Question, Quiz }
 import ./rating { Level, rate }
-import ./restating { has_current_candidates, narrow_candidates }
+import ./restating { has_current_candidates, looks_ahead_only_to_open_choices, narrow_candidates }
 import ./solver { Attempt, LookAheads, solve }
 import ./steps { has_no_look_ahead }
 import ./wording { prompt }
@@ -53,6 +53,7 @@ pub fn make(size: QuizSize, seed: u64, level: Level? = none) -> Puzzle {
 
   // The key never goes back on its word.
   claim has_current_candidates(result.steps)
+  claim looks_ahead_only_to_open_choices(result.steps)
 
   // Two short quizzes can draw the same answers by chance, and then one's key would give away the
   // other. So a level avoids the answers of those before it, and of the quiz without a level.
@@ -71,6 +72,7 @@ fn search(size: QuizSize, seed: u64, level: Level?, taken: [List<Letter>]) -> Pu
   claim level is none or rate(result.quiz) == level
   claim if level == :easy { has_no_look_ahead(result.steps) }
   claim has_current_candidates(result.steps)
+  claim looks_ahead_only_to_open_choices(result.steps)
   claim not taken.has(result.answers)
 
   // With one stream for a seed, one quiz would give away the start of another.

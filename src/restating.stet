@@ -72,3 +72,12 @@ spec fn names_just_those_left(
         and every guess in supposed { guess.place != place or guess.letters.overlaps(letters) })
   }
 }
+
+// No second "If" supposes a choice that's been crossed out by that point in the key.
+pub spec fn looks_ahead_only_to_open_choices(steps: [Step]) -> Bool {
+  every at, step in steps {
+    if step.argument is :backfires(_, forced, _) {
+      not is_crossed_out(forced.place, forced.letter, steps, at)
+    }
+  }
+}

@@ -159,6 +159,8 @@ class Reader:
                      or re.fullmatch(r"(Q\d+ is .*?), (?:which says that|so) (.*)", sentence)
                      or re.fullmatch(r"Whatever (Q\d+) is, (.*)", sentence)):
                 choice = read_facts(m[1], self.size)[0] if " is " in m[1] else (places(m[1])[0], set(LETTERS))
+                if is_refutation:
+                    assert choice[1] <= self.board[choice[0]], f"{m[1]} has been crossed out"
                 if chosen:
                     forcing = [answers for answers in trials if statements[0](answers)]
                     assert all(hold([choice], answers) for answers in forcing), "that isn't forced"
