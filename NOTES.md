@@ -1,11 +1,10 @@
 # Notes
 
 ## Open questions
-- **What if a plain deduction needs a look-ahead's result?** The key was asked to put look-aheads last
-  in each section, but rule 3 forbids using a crossed-out choice early. In `-n 5 -s 3 --key`, "only Q4
-  could be E" rests on the look-ahead that shows Q2 is not E. Rule 3 wins, so that look-ahead stays in
-  front. This isn't rare: about 4 in 10 keys of ten questions still have a look-ahead before a plain
-  deduction. Is that all right? To be rid of it, sections would have to be split, or quizzes changed.
+- **Should a paragraph that goes through a question's choices leave out those that are crossed out?**
+  `-n 5 -s 78 --key` says "So Q1–Q4 are not C", and then "Q1 is A, C or D, so Q4 is A, B or E". About
+  1 key in 50 does this, and "Whatever Q1 is" can list such a choice too. It's true, and rule 9 doesn't
+  cover it. I left it, since with fewer choices the paragraph could cross out more than it does now.
 
 ## Rules that must always hold
 1. There is exactly one way to get every question right.
@@ -18,7 +17,7 @@
 7. A size and seed, with a level or without one, give the same quiz again, in every later version too.
 8. A quiz is as hard as its label says: plain deductions finish an easy one, a medium one stalls
    exactly once, and a hard one at least twice.
-9. No "could be" in the key names a choice that the key has already crossed out.
+9. No "could be" and no second "If" names a choice that the key has already crossed out.
 
 ## Other rules
 - A list of answers is consistent if every chosen choice is true, even if a second choice is true too.
@@ -48,11 +47,19 @@
 - Every size and seed has every level, made within a few seconds.
 - Each section of the key gives its plain deductions first and its look-aheads last, and each kind
   keeps the order in which it was found. If a plain deduction rests on a look-ahead, then that one and
-  any look-aheads before it come just ahead of the first plain deduction that needs it.
+  any look-aheads before it come just ahead of the first plain deduction that needs it. A section
+  is never split to avoid that.
   - The order changes nothing else: a section has the same deductions, each once, and the same heading
     and grid. So a look-ahead can follow the paragraph that gives the section's answer.
   - "That leaves D for Q1" ends the section, whichever paragraph is last. It's left out for an answer
     that one of the section's paragraphs states.
+- A look-ahead whose second "If" has been crossed out earlier in the key is cut short: "If Q2 is B,
+  then Q4 is E. But Q4 is not E. So Q2 is not B." It says "is not" even if Q4's answer is known, and
+  stays a paragraph of its own.
+  - It's then a plain deduction, and moves ahead of look-aheads as those do, but never past another
+    plain one.
+  - All that can be cut short are cut at once, and then the section is put in order again. If that
+    leaves another look-ahead behind what crosses out its second "If", it's cut short in its turn.
 - A "could be" names just the questions that can still have that letter, or a vowel, given all that
   the key has shown before the paragraph and the one or two choices that the paragraph supposes.
   Shortening that list moves no paragraph.

@@ -49,3 +49,13 @@ test "a plain deduction stays behind the look-ahead that it needs, and passes th
   expect sections(make(5, 14))[0].paragraphs.map(paragraph => paragraph.cut(',').0)
     == ["If Q4 is B", "If Q4 is E", "Q4 is A", "If Q5 is A", "If Q5 is E"]
 }
+
+// The first of these crosses out what the third supposes, and passes it only once it's plain
+// itself.
+test "a look-ahead is cut short if another that's cut short moves ahead of it" {
+  expect sections(make(5, 15))[0].paragraphs[2..5] == [
+    "If Q3 is A, then the first A is Q1. But Q1 is not A. So Q3 is not A.",
+    "If Q4 is B, then exactly 3 of Q1–Q4 are A. But then among Q1–Q4, only Q2 could be A. So Q4 is not B.",
+    "If Q1 is D, then the last A is Q3. But Q3 is not A. So Q1 is not D.",
+  ]
+}

@@ -106,30 +106,57 @@ fn parts_of(section: Section) -> (List<Text>, List<Text>, Text?) {
   )
 }
 
-fn expect_only_reordered(size: QuizSize, seed: u64, level: Level?) {
+// Returns the plain form of "If Q2 is B, then Q4 is E. If Q4 is E, then… So Q2 is not B."
+fn put_plainly(look_ahead: Str) -> Text {
+  sentences = look_ahead.split_text(". ").list()
+  supposed = sentences[1].trim_prefix("If ").cut(',').0
+  "{sentences[0]}. But {supposed.replace(" is ", " is not ")}. {sentences[sentences.size - 1]}"
+}
+
+fn expect_only_restated(size: QuizSize, seed: u64, level: Level?) {
   puzzle = make(size, seed, level)
   steps = merge_rejections(puzzle.quiz, solve(puzzle.quiz, look_aheads_at(level)).steps)
   as_solved = sections(certify(puzzle.quiz, puzzle.answers, steps))
-  expect sections(puzzle).map(section => (section.heading(), section.board, parts_of(section)))
-    == as_solved.map(section => (section.heading(), section.board, parts_of(section)))
+  written = sections(puzzle)
+  expect written.map(section => (section.heading(), section.board))
+    == as_solved.map(section => (section.heading(), section.board))
+
+  for at, section in written {
+    (plain, look_aheads, closing) = parts_of(section)
+    (solved_plain, solved_look_aheads, solved_closing) = parts_of(as_solved[at])
+    expect closing == solved_closing
+    expect plain.filter(words => solved_plain.has(words)) == solved_plain
+    expect look_aheads == solved_look_aheads.filter(words => look_aheads.has(words))
+
+    shortened = solved_look_aheads.filter(words => not look_aheads.has(words))
+    expect plain.filter(words => not solved_plain.has(words)).sorted()
+      == shortened.map(words => put_plainly(words)).sorted()
+  }
 }
 
-test "the key's order changes no section's heading, board, paragraphs or closing sentence" (
+test "the key has the solver's headings, boards, closing sentences and paragraphs, some cut short" (
   size: QuizSize,
   seed: u64,
   level: Level?,
 ) {
   set_time_limit(120s)
-  expect_only_reordered(size, seed, level)
+  expect_only_restated(size, seed, level)
 }
 
-// Only about one key in 40,000 is like these.
+// Only about one key in 40,000 is like these. The second one's look-ahead is then cut short.
 test "look-aheads that move past a section's answer stay in that section" {
-  (size, seed, at) = each((5, 152, 1), (7, 5896, 2))
-  expect_only_reordered(QuizSize(size), u64(seed), none)
+  (size, seed, at, ending) = each(
+    (
+      5,
+      152,
+      1,
+      "If Q3 is C, then exactly 3 answers are C. But then only Q3 could be C. So Q5 is not D.",
+    ),
+    (7, 5896, 2, "If Q3 is C, then the last C is Q6. But Q6 is not C. So Q3 is not C."),
+  )
+  expect_only_restated(QuizSize(size), u64(seed), none)
   paragraphs = sections(make(QuizSize(size), u64(seed)))[at].paragraphs
-  last = paragraphs[paragraphs.size - 1]
-  expect last.contains(". If ") and not last.contains("That leaves")
+  expect paragraphs[paragraphs.size - 1].ends_with(ending)
 }
 
 test "trying every list finds no stall in an easy quiz, one in a medium one, and more in a hard one" {

@@ -2,19 +2,36 @@
 // `puzzles.certify`, so that the order it checks is the key's.
 import ./board { Board }
 import ./puzzles { Puzzle }
-import ./stages { stages }
+import ./restating { cut_short, looks_ahead_only_to_open_choices }
+import ./stages { Stage, stages }
 import ./steps { Step, has_no_look_ahead }
 
-// Returns the puzzle's steps, reordered within each stage.
+// Returns the puzzle's steps, reordered within each stage, and with needless look-aheads cut short.
 pub fn in_key_order(solved: Puzzle) -> List<Step> {
+  claim looks_ahead_only_to_open_choices(result)
   claim if has_no_look_ahead(solved.steps) { has_no_look_ahead(result) }
 
-  var ordered = List<Step>(), known = Board.blank(solved.quiz.size())
-  for stage in stages(solved) {
-    invariant if has_no_look_ahead(solved.steps) { has_no_look_ahead(ordered) }
+  // A step that's cut short is plain, so it moves ahead. It may then cross out what a look-ahead
+  // that it passed supposes, so this repeats. Each round but the last leaves fewer look-aheads.
+  size = solved.quiz.size()
+  parts = stages(solved)
+  var steps = copy solved.steps
+  loop {
+    ordered = look_aheads_last(size, steps, parts)
+    steps = cut_short(size, ordered)
+    if steps == ordered { return steps }
+  }
+}
+
+fn look_aheads_last(quiz_size: Size, steps: [Step], parts: [Stage]) -> List<Step> {
+  claim if has_no_look_ahead(steps) { has_no_look_ahead(result) }
+
+  var ordered = List<Step>(), known = Board.blank(quiz_size)
+  for stage in parts {
+    invariant if has_no_look_ahead(steps) { has_no_look_ahead(ordered) }
 
     // The answer may now come before the last look-aheads, which still belong to its stage.
-    for at, step in plain_first(solved.steps[stage.start..stage.end], known) {
+    for at, step in plain_first(steps[stage.start..stage.end], known) {
       ordered.push(Step { ..step, continues_stage: at > 0 })
     }
 

@@ -6,10 +6,31 @@ import ./puzzles { is_crossed_out }
 import ./questions { Place }
 import ./steps { Argument, Evidence, Step, has_no_look_ahead }
 
+// Makes a plain deduction of each look-ahead whose second choice has been crossed out already.
+pub fn cut_short(quiz_size: Size, steps: [Step]) -> List<Step> {
+  claim looks_ahead_only_to_open_choices(result)
+  claim if has_no_look_ahead(steps) { has_no_look_ahead(result) }
+
+  var restated = List<Step>(), board = Board.blank(quiz_size)
+  for step in steps {
+    argument: Argument = match step.argument {
+      :backfires(choice, forced, _) if board.knows(forced.fact().negation()) =>
+        :impossible(choice.fact(), :listed([forced.fact().negation()]))
+      else => step.argument
+    }
+
+    restated.push(Step { ..step, argument })
+    board.learn_all(step.findings)
+  }
+
+  restated
+}
+
 // Leaves out of each "could be" the questions that no longer could. The steps have to be in their
 // final order, since a shorter list rests on more of those before it.
 pub fn narrow_candidates(quiz_size: Size, steps: [Step]) -> List<Step> {
   claim has_current_candidates(result)
+  claim if looks_ahead_only_to_open_choices(steps) { looks_ahead_only_to_open_choices(result) }
   claim if has_no_look_ahead(steps) { has_no_look_ahead(result) }
 
   var restated = List<Step>(), board = Board.blank(quiz_size)

@@ -30,3 +30,19 @@ test "both choices that a look-ahead supposes count toward its candidates" {
   expect narrow_candidates(5, [showing(fact(2, "C")), stale])[1].argument
     == :backfires(choice, forced, vowels_among([1, 3]))
 }
+
+test "a look-ahead is cut short only after its second choice has been crossed out" {
+  choice = Choice { place: 0, letter: :b }
+  look_ahead = Step {
+    argument: :backfires(choice, Choice { place: 1, letter: :e }, vowels_among([1])),
+    findings: [fact(0, "ACDE")],
+  }
+
+  // It cites just that the choice is crossed out, even if the answer is known.
+  crossing = showing(fact(1, each("ABCD", "C")))
+  expect cut_short(5, [crossing, look_ahead])
+    == [crossing, rejecting(fact(0, "B"), :listed([fact(1, "ABCD")]))]
+
+  too_late = [showing(fact(1, "AE")), look_ahead, crossing]
+  expect cut_short(5, too_late) == too_late
+}

@@ -254,3 +254,8 @@ for size, seeds in [(5, 8), (10, 12), (17, 4), (30, 3)]:
 # In these, look-aheads follow the paragraph that gives their section's answer.
 check(5, 152)
 check(7, 5896)
+check(10, 2525, "hard")
+
+# In these, cutting one look-ahead short leads to another's being cut short.
+check(5, 15)
+check(7, 2612)

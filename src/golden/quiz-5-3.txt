@@ -25,8 +25,7 @@ The key, in solving order
      - If Q3 is C, then exactly 4 of Q2–Q5 are E. But Q3 would be C. So Q3 is not C.
      - If Q3 is E, then none of Q2–Q5 is E. But Q3 would be E. So Q3 is not E.
      - If Q5 is E, then the last vowel is Q1. But Q5 would be E. So Q5 is not E.
-     - If Q2 is E, then the last E is Q5. If Q5 is E, then the last vowel is Q1. But Q2 would be
-       E, and Q5 would be E. So Q2 is not E.
+     - If Q2 is E, then the last E is Q5. But Q5 is not E. So Q2 is not E.
      - If Q3 is A or D, then exactly 2 or 3 of Q2–Q5 are E. But then among Q2–Q5, only Q4 could
        be E. So Q3 is not A or D. That leaves B for Q3.
 
