@@ -156,6 +156,30 @@ test "--out replaces only the files of a quiz with the same size and seed" with 
   })
 }
 
+test "--out removes the key's leftover pages, and nothing that only looks like one" with scenarios {
+  with_tool(() => {
+    leftovers = ["quiz-5-1-key-2.svg", "quiz-5-1-key-10.svg"]
+    others = [
+      "quiz-5-1-key-1.svg",
+      "quiz-5-1-key-02.svg",
+      "quiz-5-1-key-2 copy.svg",
+      "quiz-5-1-easy-key-2.svg",
+      "quiz-5-10-key-2.svg",
+      "quiz-5-1-key-4.svg/notes.txt",
+    ]
+    for name in others[..] + leftovers + ["quiz-5-1-key.svg"] { write_file("club/{name}", "old") }
+
+    saved = "Saved quiz-5-1.svg\nSaved quiz-5-1-key.svg\n"
+    expect run_command("-n 5 -s 1 --out club") == CommandResult {
+      stdout: saved + "Removed quiz-5-1-key-2.svg\nRemoved quiz-5-1-key-10.svg\n",
+    }
+
+    for name in leftovers { expect read_file("club/{name}") is none }
+    for name in others { expect read_file("club/{name}") == "old" }
+    expect run_command("-n 5 -s 1 --out club") == CommandResult { stdout: saved }
+  })
+}
+
 test "a folder that can't be made is reported" with scenarios {
   with_tool(() => {
     expect run_command("--out taken")
