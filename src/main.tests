@@ -1,5 +1,7 @@
 // These tests run the real main on a simulated machine.
-import server/scenarios { CommandResult, read_file, run_command, start_command, write_file }
+import server/scenarios {
+  CommandResult, main_host, read_file, run_command, start_command, write_file,
+}
 import ./svg_reading { words }
 
 const golden = embed "golden/"
@@ -177,6 +179,76 @@ test "--out removes the key's leftover pages, and nothing that only looks like o
     for name in leftovers { expect read_file("club/{name}") is none }
     for name in others { expect read_file("club/{name}") == "old" }
     expect run_command("-n 5 -s 1 --out club") == CommandResult { stdout: saved }
+  })
+}
+
+type PageNumber = Int where 0 <= it <= 40
+
+// Something in the folder that's named as a page of the key would be.
+data Earlier { number: PageNumber, is_folder: Bool }
+
+fn look_alikes(stem: Str, number: Int) -> List<Text> {
+  [
+    "{stem}0-key-{number}.svg",
+    "{stem}-hard-key-{number}.svg",
+    "old-{stem}-key-{number}.svg",
+    "{stem}-{number}.svg",
+    "{stem}-key-0{number}.svg",
+    "{stem}-key-+{number}.svg",
+    "{stem}-key--{number}.svg",
+    "{stem}-key-{number}{"9".repeat(20)}.svg",
+    "{stem}-key-{number} copy.svg",
+    "{stem}-key-{number}.svg.bak",
+    "{stem}-key-{number}.SVG",
+    "{stem}-key-{number}",
+  ]
+}
+
+fn files_in(folder: Str) -> Map<Text, Text> {
+  main_host().edit_disk(disk => {
+    var files = Map<Text, Text>()
+    for path, bytes in disk.files {
+      if path.cut_text("{folder}/").1 is some(name) { files[name] = bytes.utf8_lossy() }
+    }
+
+    files
+  })
+}
+
+test "after --out, the folder has the quiz's current pages, no older ones, and all else as it was" (
+  earlier: List<Earlier>,
+) with scenarios {
+  set_time_limit(120s)
+  with_tool(() => {
+    (args, stem, last) =
+      each(("-n 5 -s 1", "quiz-5-1", 1), ("-n 15 -s 7 -l easy", "quiz-15-7-easy", 2))
+    saved = run_command("{args} --out fresh").stdout
+    var expected = files_in("fresh"), removed = List<Int>()
+    expect expected.size == 1 + last
+
+    for number, is_folder in Map.of(earlier, entry => (Int(entry.number), entry.is_folder)) {
+      page = "{stem}-key-{number}.svg"
+      var kept = look_alikes(stem, number)
+      if 2 <= number <= last {
+        write_file("club/{page}", "earlier")
+      } else if is_folder {
+        kept.push("{page}/inside")
+      } else if number < 2 {
+        kept.push(page)  // The first page has no number.
+      } else {
+        write_file("club/{page}", "earlier")
+        removed.push(number)
+      }
+
+      for name in kept {
+        write_file("club/{name}", "earlier")
+        expected[name] = "earlier"
+      }
+    }
+
+    lines = removed.sorted().map(number => "Removed {stem}-key-{number}.svg\n")
+    expect run_command("{args} --out club") == CommandResult { stdout: saved + lines.join("") }
+    expect files_in("club") == expected
   })
 }
 
