@@ -18,6 +18,8 @@
 8. A quiz is as hard as its label says: plain deductions finish an easy one, a medium one stalls
    exactly once, and a hard one at least twice.
 9. No "could be" and no second "If" names a choice that the key has already crossed out.
+10. After a successful save, the folder has this quiz's current pages and no older ones, and every
+    other file is untouched.
 
 ## Other rules
 - A list of answers is consistent if every chosen choice is true, even if a second choice is true too.
@@ -71,4 +73,10 @@
   foot. The SVG key begins with all the answers, for marking.
 - `--out` always saves the key, with or without `--key`. It makes the folder if it's missing, and
   replaces only the files of a quiz with the same size, seed and level.
-- `--out` lists its files once they're all saved. If one can't be saved, it names that one and stops.
+- Once every page is saved, `--out` removes this quiz's key pages that are numbered past the new last
+  one, even after a gap in the numbers.
+  - It removes no folder, and no name that it would never write, such as one that ends "-key-02.svg",
+    "-key-1.svg" or in a number too large for 63 bits.
+  - A link that has such a page's name is removed, and what it leads to is left alone.
+- `--out` then lists the files that it saved, and after them those that it removed, in page order. If
+  one can't be saved or removed, it names that one, lists nothing and stops with exit code 1.

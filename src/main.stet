@@ -1,8 +1,10 @@
 import cli
+import file_details
 import io
 import system { Stdout }
 import ./key_pages
 import ./maker { QuizSize }
+import ./page_names { key_page_name, key_pages_after }
 import ./plain_text
 import ./puzzles { Puzzle }
 import ./rating { Level, rate }
@@ -38,6 +40,16 @@ fn run(options: Options) {
       and Console.line never called
   }
 
+  // Old pages go only once the new ones are all saved, and don't wait on printing either.
+  claim before io.save(_, _) { io.remove never called }
+  claim before io.remove(_, _) {
+    io.save never failed
+      and Stdout.write_unbuffered never called
+      and Stdout.write never called
+      and Console.print never called
+      and Console.line never called
+  }
+
   // A fresh seed is kept short enough to copy from a printed sheet.
   seed = options.seed else u64(Random.below(1_000_000))
   puzzle = maker.make(options.questions, seed, options.level)
@@ -66,13 +78,23 @@ fn run(options: Options) {
 // `stem` names the puzzle, so one quiz's files never replace another's.
 fn save(folder: Path, stem: Str, puzzle: Puzzle, edition: Str) {
   var pages: List<(Text, Text)> = [("{stem}.svg", sheet_page.draw(puzzle, edition))]
-  for at, page in key_pages.draw(puzzle, edition) {
-    pages.push((if at == 0 { "{stem}-key.svg" } else { "{stem}-key-{at + 1}.svg" }, page))
-  }
+  key = key_pages.draw(puzzle, edition)
+  for at, page in key { pages.push((key_page_name(stem, at + 1), page)) }
 
   io.make_folders(folder)
   for (name, svg) in pages { io.save("{folder}/{name}", svg) }
-  io.write_stdout(pages.map(((name, _)) => "Saved {name}\n").join(""))
+  var report = pages.map(((name, _)) => "Saved {name}\n").join("")
+
+  // An earlier version may have saved this key on more pages.
+  for name in key_pages_after(stem, key.size, io.list_names(folder)) {
+    path: Path = "{folder}/{name}"
+    found = file_details.metadata(path, follow: false) else continue
+    if found.kind == :folder { continue }
+    io.remove(path)
+    report += "Removed {name}\n"
+  }
+
+  io.write_stdout(report)
 }
 
 fn main() -> u8 {

@@ -252,6 +252,58 @@ test "after --out, the folder has the quiz's current pages, no older ones, and a
   })
 }
 
+test "--out removes leftover pages even if nobody reads what it prints" with scenarios {
+  with_tool(() => {
+    write_file("club/quiz-20-231-key-3.svg", "page 3 of 3")
+    tool = start_command("-n 20 -s 231 --out club")
+    tool.close_output()
+    expect tool.wait_for_exit(10s) == 1
+    expect files_in("club").keys().sorted()
+      == ["quiz-20-231-key-2.svg", "quiz-20-231-key.svg", "quiz-20-231.svg"]
+  })
+}
+
+test "a leftover page that can't be removed is named, and the command stops there" with scenarios {
+  with_tool(() => {
+    for number in 2..=4 { write_file("club/quiz-5-1-key-{number}.svg", "old") }
+    main_host().edit_disk(disk => { disk.denied = ["club/quiz-5-1-key-3.svg"] })
+    failed = run_command("-n 5 -s 1 --out club")
+    expect failed.exit_code == 1 and failed.stdout == ""
+    expect failed.stderr.contains("club/quiz-5-1-key-3.svg")
+    expect files_in("club").keys().sorted()
+      == ["quiz-5-1-key-3.svg", "quiz-5-1-key-4.svg", "quiz-5-1-key.svg", "quiz-5-1.svg"]
+  })
+}
+
+test "whichever change to the disk fails, no page is removed early or left in silence"
+    with scenarios {
+  set_time_limit(120s)
+  with_tool(() => {
+    write_file("club/quiz-5-1-key-2.svg", "old")
+    passing = each(0..20)
+    main_host().edit_disk(disk => { disk.failing_changes = [passing] })
+    ended = run_command("-n 5 -s 1 --out club")
+    if passing == 19 { expect ended.exit_code == 0 }  // So every change has had its turn.
+
+    left = files_in("club")
+    if left.has("quiz-5-1-key-2.svg") {
+      expect ended.exit_code == 1 and ended.stdout == ""
+    } else {
+      expect left.has("quiz-5-1.svg") and left.has("quiz-5-1-key.svg")
+    }
+  })
+}
+
+test "runs that save the same quiz at once all succeed, and clear out its leftovers"
+    with scenarios {
+  with_tool(() => {
+    for number in 2..=6 { write_file("club/quiz-5-1-key-{number}.svg", "old") }
+    tools = List.filled_by(3, _ => start_command("-n 5 -s 1 --out club"))
+    for tool in tools { expect tool.wait_for_exit(10s) == 0 }
+    expect files_in("club").keys().sorted() == ["quiz-5-1-key.svg", "quiz-5-1.svg"]
+  })
+}
+
 test "a folder that can't be made is reported" with scenarios {
   with_tool(() => {
     expect run_command("--out taken")
@@ -263,10 +315,12 @@ test "a page that can't be saved is reported, and nothing is listed as saved" wi
   with_tool(() => {
     // This puts a folder where the key belongs.
     expect run_command("-n 5 -s 1 --out club/quiz-5-3-key.svg").exit_code == 0
+    write_file("club/quiz-5-3-key-2.svg", "old")
 
     failed = run_command("-n 5 -s 3 --out club")
     expect failed.exit_code == 1 and failed.stdout == ""
     expect failed.stderr.contains("club/quiz-5-3-key.svg")
+    expect read_file("club/quiz-5-3-key-2.svg") == "old"
   })
 }
 

@@ -33,6 +33,22 @@ for level in easy medium hard; do
   expect_text pages/quiz-30-18446744073709551615-$level-key-2.svg "level $level"
 done
 
+# Of what's named as a leftover page, an empty folder stays, and a link goes without what it leads to.
+mkdir -p club/quiz-5-1-key-2.svg
+echo kept > elsewhere.svg
+ln -s ../elsewhere.svg club/quiz-5-1-key-3.svg
+ln -s missing club/quiz-5-1-key-4.svg
+not_utf8=club/$(printf 'quiz-5-1-key-5\377.svg')
+echo kept > "$not_utf8"
+expect_exit 0 "$PROGRAM" --questions 5 --seed 1 --out club
+printf 'Saved quiz-5-1%s.svg\n' '' -key > expected
+printf 'Removed quiz-5-1-key-%s.svg\n' 3 4 >> expected
+diff expected out
+test -d club/quiz-5-1-key-2.svg
+test ! -L club/quiz-5-1-key-3.svg
+expect_text elsewhere.svg kept
+expect_text "$not_utf8" kept
+
 expect_exit 2 "$PROGRAM" --questions 31
 
 expect_exit 0 "$PROGRAM" --help
