@@ -1,7 +1,7 @@
 // Restates each step, given all that the key has shown before it. The solver found it on another
 // board, and cited as little as would do. This comes before the last `puzzles.certify`.
 import ./board { Board, Fact }
-import ./letters { Letter }
+import ./letters { Letter, Letters }
 import ./puzzles { is_crossed_out }
 import ./questions { Place }
 import ./steps { Argument, Evidence, Step, has_no_look_ahead }
@@ -12,7 +12,10 @@ pub fn cut_short(quiz_size: Size, steps: [Step]) -> List<Step> {
   claim if has_no_look_ahead(steps) { has_no_look_ahead(result) }
 
   var restated = List<Step>(), board = Board.blank(quiz_size)
-  for step in steps {
+  for at, step in steps {
+    invariant has_findings_of(restated, steps, at) and is_left_by(board, steps, at)
+    invariant every done, earlier in restated { supposes_open_choice(earlier, steps, done) }
+
     argument: Argument = match step.argument {
       :backfires(choice, forced, _) if board.knows(forced.fact().negation()) =>
         :impossible(choice.fact(), :listed([forced.fact().negation()]))
@@ -34,7 +37,15 @@ pub fn narrow_candidates(quiz_size: Size, steps: [Step]) -> List<Step> {
   claim if has_no_look_ahead(steps) { has_no_look_ahead(result) }
 
   var restated = List<Step>(), board = Board.blank(quiz_size)
-  for step in steps {
+  for at, step in steps {
+    invariant has_findings_of(restated, steps, at) and is_left_by(board, steps, at)
+    invariant every done, earlier in restated { is_current(earlier, steps, done) }
+    invariant every done, earlier in restated {
+      if supposes_open_choice(steps[done], steps, done) {
+        supposes_open_choice(earlier, steps, done)
+      }
+    }
+
     argument: Argument = match step.argument {
       :outright(source) => :outright(source)
       :no_slack(choice, evidence) => :no_slack(choice, narrowed(evidence, board, []))
@@ -51,13 +62,31 @@ pub fn narrow_candidates(quiz_size: Size, steps: [Step]) -> List<Step> {
 }
 
 fn narrowed(evidence: Evidence, board: Board, supposed: [Fact]) -> Evidence {
+  claim every steps: List<Step> {
+    every count: Size {
+      if is_left_by(board, steps, count) { names_just_those_left(result, supposed, steps, count) }
+    }
+  }
+
   :candidates(span, letters, _) = evidence else return evidence
-  places = span.places().filter(
-    place => board.possible[place].overlaps(letters)
-      and supposed.all(guess => guess.place != place or guess.letters.overlaps(letters))
-  )
+  var places = List<Place>()
+  for place in span.start..span.end {
+    invariant every other: Place {
+      places.has(other)
+        == (span.start <= other < place and could_be(other, letters, board, supposed))
+    }
+
+    invariant place == span.start or place <= board.size()
+
+    if could_be(place, letters, board, supposed) { places.push(place) }
+  }
 
   :candidates(span, letters, places)
+}
+
+fn could_be(place: Place, letters: Letters, board: Board, supposed: [Fact]) -> Bool {
+  board.possible[place].overlaps(letters)
+    and supposed.all(guess => guess.place != place or guess.letters.overlaps(letters))
 }
 
 // Each "could be" names just the questions that still could, at that point in the key.
@@ -96,9 +125,26 @@ spec fn names_just_those_left(
 
 // No second "If" supposes a choice that's been crossed out by that point in the key.
 pub spec fn looks_ahead_only_to_open_choices(steps: [Step]) -> Bool {
-  every at, step in steps {
-    if step.argument is :backfires(_, forced, _) {
-      not is_crossed_out(forced.place, forced.letter, steps, at)
+  every at, step in steps { supposes_open_choice(step, steps, at) }
+}
+
+spec fn supposes_open_choice(step: Step, steps: [Step], count: Int) -> Bool {
+  :backfires(_, forced, _) = step.argument else return true
+  not is_crossed_out(forced.place, forced.letter, steps, count)
+}
+
+// `restated` stands for the first `count` steps, and each crosses out what it did before.
+spec fn has_findings_of(restated: [Step], steps: [Step], count: Int) -> Bool {
+  restated.size == count
+    and count <= steps.size
+    and every at, step in restated { step.findings == steps[at].findings }
+}
+
+// The board lacks just the choices that the first `count` steps cross out.
+spec fn is_left_by(board: Board, steps: [Step], count: Int) -> Bool {
+  every place, left in board.possible {
+    every letter: Letter {
+      left.has(letter) == not is_crossed_out(place, letter, steps, count)
     }
   }
 }
