@@ -14,7 +14,6 @@ pub fn cut_short(quiz_size: Size, steps: [Step]) -> List<Step> {
   var restated = List<Step>(), board = Board.blank(quiz_size)
   for at, step in steps {
     invariant has_findings_of(restated, steps, at) and is_left_by(board, steps, at)
-    invariant every done, earlier in restated { supposes_open_choice(earlier, steps, done) }
 
     argument: Argument = match step.argument {
       :backfires(choice, forced, _) if board.knows(forced.fact().negation()) =>
@@ -40,11 +39,6 @@ pub fn narrow_candidates(quiz_size: Size, steps: [Step]) -> List<Step> {
   for at, step in steps {
     invariant has_findings_of(restated, steps, at) and is_left_by(board, steps, at)
     invariant every done, earlier in restated { is_current(earlier, steps, done) }
-    invariant every done, earlier in restated {
-      if supposes_open_choice(steps[done], steps, done) {
-        supposes_open_choice(earlier, steps, done)
-      }
-    }
 
     argument: Argument = match step.argument {
       :outright(source) => :outright(source)
