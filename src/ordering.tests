@@ -1,5 +1,9 @@
 import ./board { Fact }
+import ./maker { make }
+import ./merging { merge_rejections }
+import ./puzzles { certify }
 import ./samples { fact }
+import ./solver { solve }
 import ./steps { Choice }
 
 // These both cross out A for the question at `place`. Only what they cite and find matters here.
@@ -43,4 +47,13 @@ test "a look-ahead that's needed keeps the earlier ones ahead of it" {
 
 test "what an earlier section established holds no look-ahead back" {
   expect order_of([look_ahead(0), plain(1, [not_a(2)])], [not_a(2)]) == [1, 0]
+}
+
+// The sheet's hint names the question that the key starts from, and a sheet mustn't change.
+test "cutting look-aheads short doesn't change the key's opening" (seed: u64) {
+  set_time_limit(120s)
+  made = make(6, seed)
+  solved = certify(made.quiz, made.answers, merge_rejections(made.quiz, solve(made.quiz).steps))
+  expect made.steps[0].first_place()
+    == look_aheads_last(6, solved.steps, stages(solved))[0].first_place()
 }

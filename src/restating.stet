@@ -9,6 +9,7 @@ import ./steps { Argument, Evidence, Step, has_no_look_ahead }
 // Makes a plain deduction of each look-ahead whose second choice has been crossed out already.
 pub fn cut_short(quiz_size: Size, steps: [Step]) -> List<Step> {
   claim looks_ahead_only_to_open_choices(result)
+  claim has_findings_of(result, steps, steps.size)
   claim if has_no_look_ahead(steps) { has_no_look_ahead(result) }
 
   var restated = List<Step>(), board = Board.blank(quiz_size)
@@ -32,6 +33,7 @@ pub fn cut_short(quiz_size: Size, steps: [Step]) -> List<Step> {
 // final order, since a shorter list rests on more of those before it.
 pub fn narrow_candidates(quiz_size: Size, steps: [Step]) -> List<Step> {
   claim has_current_candidates(result)
+  claim has_findings_of(result, steps, steps.size)
   claim if looks_ahead_only_to_open_choices(steps) { looks_ahead_only_to_open_choices(result) }
   claim if has_no_look_ahead(steps) { has_no_look_ahead(result) }
 
