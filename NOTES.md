@@ -41,11 +41,18 @@
 - A rating depends on the questions and choices alone, whatever route the key takes.
   - A plain deduction reads one question. It crosses out a letter, of any question, if no list made
     from the letters still standing has that letter and gets that question right.
-  - A look-ahead is the key's "If… If… But". The choice has to name one letter for another question
-    by itself, so "Q4 is a vowel" names none, even once E is crossed out. Just those two choices are
-    then supposed, and nothing else that the first one says.
+  - A look-ahead is the key's "If… If… But". Only a choice that names one other question and one
+    letter for it, by itself, starts one. Just those two choices are then supposed, and nothing else
+    that the first one says.
+    - These start one: the answer to another question; another question that's offered as the first,
+      last, nearest or one "of these" with a given letter or this one's answer; and a distance at
+      which there's just one letter.
+    - These don't: a count, even "exactly 4 of Q2–Q5 are A"; "none"; and a vowel or a distance that
+      allows two letters, even once one of them is crossed out.
   - When plain deductions run out with answers missing, that's a stall. Every look-ahead that's
     possible at that moment is made at once, and then plain deductions go on.
+  - Rule 8 counts those stalls. A sharper solver, who looks ahead from other choices too, may stall
+    less often, as in `-s 1270 -l hard` and `-s 513 -l hard`. The rating stays, because of rule 7.
 - Every size and seed has every level, made within a few seconds.
 - Each section of the key gives its plain deductions first and its look-aheads last, and each kind
   keeps the order in which it was found. If a plain deduction rests on a look-ahead, then that one and

@@ -31,10 +31,25 @@ uses a wider font, the key's lines can run into its grids.
 Most of the time, you can cross out a letter by reading just one question: "Whatever Q2 is, the
 first C is Q4 or later. So Q1 is not C." That's a *plain deduction*. When those run out with answers
 still missing, you've *stalled*, and have to *look ahead* to a second question: "If Q1 is A, then Q3
-is B. If Q3 is B, then Q1 is C. But Q1 would be A." Make every look-ahead that's open to you at that
-moment, and then go back to plain deductions.
+is B. If Q3 is B, then Q1 is C. But Q1 would be A."
 
-| Level | Solving it | With `--level`, its key |
+Only a choice that names one other question and one letter for it, all by itself, starts a look-ahead:
+
+- Any choice of "What is the answer to question 4?"
+- A choice that offers another question as the first, the last, the nearest or the one "of these" that
+  has a given letter, or the same answer as this one.
+- A number of letters from this answer, if just one of A to E is that far away.
+
+No other choice does. A count doesn't, even "exactly 4 of Q2–Q5 are A". Nor does a choice that allows
+two letters, such as "Q4 is a vowel", even once one of them is crossed out.
+
+At a stall, the rating tries each choice that starts a look-ahead. It supposes that choice and the one
+that it names, and crosses out the first if the second's question then can't be right. It makes all of
+these at once, and then goes back to plain deductions. The levels count the stalls of a solver who does
+just that, so **a sharper solver may stall less often.** `-s 1270 -l hard` stalls you only once if you
+look ahead from Q7's count, and so does `-s 513 -l hard` if you do from a choice with one letter left.
+
+| Level | Solving it that way | With `--level`, its key |
 |-|-|-|
 | easy | You never stall. | never looks ahead |
 | medium | You stall once. | finds its first answer without looking ahead |

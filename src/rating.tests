@@ -1,7 +1,7 @@
 import ./letters { Letter }
 import ./maker { make }
 import ./rating_model { count_stalls, looked_ahead }
-import ./samples { small_quiz }
+import ./samples { answers_of, small_quiz }
 
 test "two questions that only name each other stall once" {
   expect after_plain_deductions(small_quiz(), Board.blank(3)).open_places() == [0, 1, 2]
@@ -17,6 +17,14 @@ test "a quiz whose key looks ahead is easy, if plain deductions would do" {
   puzzle = make(10, 7)
   expect puzzle.steps.any(step => step.is_look_ahead())
   expect rate(puzzle.quiz) == :easy
+}
+
+// README.md gives these as quizzes that stall a sharper solver only once.
+test "a count, or a choice with one letter left, starts no look-ahead, so these stay hard" {
+  set_time_limit(120s)
+  (seed, answers) = each((1270, "EEAEEDAABC"), (513, "ECBDBEBDBA"))
+  puzzle = make(10, u64(seed), :hard)
+  expect puzzle.answers == answers_of(answers) and rate(puzzle.quiz) == :hard
 }
 
 // The club found that three in four never need a look-ahead, and one in a hundred stalls twice.
