@@ -23,6 +23,10 @@ Build it with `stet build -o selfquiz`. Then:
 quiz-20-7-key-2.svg and so on. A quiz has 5 to 30 questions. Its size and seed are printed at its
 top, and give the same quiz again. The exit code is 2 for a wrong option, and 1 if output fails.
 
+If the folder holds a longer key to the same quiz, `--out` removes its leftover pages once the new ones
+are saved, and lists each as "Removed quiz-20-7-key-3.svg". It removes nothing else. If a page can't be
+saved or removed, it names that page and exits with 1.
+
 The pages are laid out for Helvetica, Arial or Liberation Sans. If a viewer has none of those and
 uses a wider font, the key's lines can run into its grids.
 
@@ -73,6 +77,10 @@ look-ahead crossed out, that look-ahead comes just before it, along with any tha
 That happens somewhere in about 4 in 10 keys of ten questions. For a short example, see
 `-n 5 --seed 14 --key`.
 
+A list such as "only Q5 and Q6 could be A" names just the questions that still could, at that point in
+the key. And the key doesn't look ahead to a choice that it has crossed out. It says "If Q2 is B, then
+Q4 is E. But Q4 is not E", which is a plain deduction, and takes its place among the others.
+
 ## How sure it is
 
 **Checked on every quiz, by a check that's proved** (src/puzzles.stet, src/reasoning.stet). A quiz
@@ -95,6 +103,11 @@ that failed would stop the program before anything was printed or saved. For any
 - Moving a section's look-aheads toward its end loses no deduction and repeats none. The plain
   deductions keep their order, and so do the look-aheads. That they stay in their section is only
   tested.
+- In the key's final order, each "could be" names just the questions that still have such a letter,
+  less any that its paragraph supposes to be something else. No second "If" supposes a choice that's
+  been crossed out.
+- Shortening those lists, or cutting a look-ahead short, drops no deduction and doesn't change what
+  any crosses out.
 - A section's grid rules out just the choices that have been crossed out so far.
 - A quiz has as many questions as were asked for, and no letter answers more than two fifths of them.
 - A quiz that's made at a level gets that rating, and an easy one's key has no look-ahead.
@@ -103,6 +116,8 @@ that failed would stop the program before anything was printed or saved. For any
   them finish, and hard only if it doesn't. Finding those look-aheads, and telling whether the quiz is
   finished, are only tested.
 - `--out` saves no page after it has begun to print, so closed output can't cut the key short.
+- `--out` removes nothing until it has finished saving, nothing if a save failed, and nothing after it
+  has begun to print. Which files it removes is only tested.
 
 Both lists are about the questions, deductions and sections as the program holds them. The proofs
 start after your options are read, and stop before anything is put into words or drawn. So no sentence
@@ -112,10 +127,10 @@ meaning of each question from `Question.is_true`, in src/questions.stet.
 **Only tested:**
 
 - That the size, seed and level that you give are the ones used, and the ones printed on the quiz.
-- That the printed words say what was checked. test/read_as_english.py reads 263 quizzes and keys
+- That the printed words say what was checked. test/read_as_english.py reads 266 quizzes and keys
   from their English alone, and checks each choice and each sentence.
 - That look-aheads come as late as "The key's order" says, and that moving them changes no section's
-  heading, grid, paragraphs or closing sentence.
+  heading, grid or closing sentence. Its paragraphs change only in what "could be", or by being cut short.
 - That the SVG pages hold those words, that the sheet's hint names the question that the key starts
   from, and that each mark in the key's grids is in its own cell.
 - That no text on a page overlaps other text or runs off it, by the widths of Helvetica and Arial.
@@ -130,4 +145,5 @@ meaning of each question from `Question.is_true`, in src/questions.stet.
 - That a seed's four quizzes have unrelated answers, and never the same list of them.
 - That every size has every level within a few seconds, which slow/every_level.py times. The longest
   wait is for a hard quiz of 30 questions: in 6,000 seeds, 0.16 s on average and 1.3 s at worst.
-- That `--out` saves every page, and leaves other quizzes' files alone.
+- That `--out` saves every page, removes each of the key's leftover pages, and leaves every other file
+  and folder alone.
