@@ -55,9 +55,9 @@
     less often, as in `-s 1270 -l hard` and `-s 513 -l hard`. The rating stays, because of rule 7.
 - Every size and seed has every level, made within a few seconds.
 - Each section of the key gives its plain deductions first and its look-aheads last, and each kind
-  keeps the order in which it was found. If a plain deduction rests on a look-ahead, then that one and
-  any look-aheads before it come just ahead of the first plain deduction that needs it. A section
-  is never split to avoid that.
+  keeps the order in which it was found, apart from those that are cut short. If a plain deduction
+  rests on a look-ahead, then that one and any look-aheads before it come just ahead of the first plain
+  deduction that needs it. A section is never split to avoid that.
   - The order changes nothing else: a section has the same deductions, each once, and the same heading
     and grid. So a look-ahead can follow the paragraph that gives the section's answer.
   - "That leaves D for Q1" ends the section, whichever paragraph is last. It's left out for an answer

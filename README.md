@@ -130,7 +130,8 @@ meaning of each question from `Question.is_true`, in src/questions.stet.
 - That the printed words say what was checked. test/read_as_english.py reads 266 quizzes and keys
   from their English alone, and checks each choice and each sentence.
 - That look-aheads come as late as "The key's order" says, and that moving them changes no section's
-  heading, grid or closing sentence. Its paragraphs change only in what "could be", or by being cut short.
+  heading, grid or closing sentence. Its paragraphs change only in what "could be", or by being cut
+  short.
 - That the SVG pages hold those words, that the sheet's hint names the question that the key starts
   from, and that each mark in the key's grids is in its own cell.
 - That no text on a page overlaps other text or runs off it, by the widths of Helvetica and Arial.

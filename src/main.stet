@@ -41,6 +41,7 @@ fn run(options: Options) {
   }
 
   // Old pages go only once the new ones are all saved, and don't wait on printing either.
+  claim never uses files except [files.read, io.make_folders, io.save, io.remove]
   claim before io.save(_, _) { io.remove never called }
   claim before io.remove(_, _) {
     io.save never failed
