@@ -1,11 +1,5 @@
 # Notes
 
-## Open questions
-- **Should a paragraph that goes through a question's choices leave out those that are crossed out?**
-  `-n 5 -s 78 --key` says "So Q1–Q4 are not C", and then "Q1 is A, C or D, so Q4 is A, B or E". About
-  1 key in 50 does this, and "Whatever Q1 is" can list such a choice too. It's true, and rule 9 doesn't
-  cover it. I left it, since with fewer choices the paragraph could cross out more than it does now.
-
 ## Rules that must always hold
 1. There is exactly one way to get every question right.
 2. With the right answers filled in, each question has exactly one true choice.
@@ -72,6 +66,8 @@
 - A "could be" names just the questions that can still have that letter, or a vowel, given all that
   the key has shown before the paragraph and the one or two choices that the paragraph supposes.
   Shortening that list moves no paragraph.
+- A paragraph that goes through a question's choices, as in "Q1 is A, C or D, so…" or "Whatever Q1 is",
+  may include one that's been crossed out. That's still true, and the owner wants it so (`-n 5 -s 78`).
 - An easy quiz's key has no look-ahead, and a medium quiz's has none before its first answer. Those
   are rules for `--level`: a quiz without one may be rated easy and have a key that looks ahead.
 - A quiz's level follows its seed wherever that's printed, as in "10 questions, seed 7, level hard".
