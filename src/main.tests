@@ -24,42 +24,33 @@ test "it prints ten questions, and the seed that makes them again" with scenario
   })
 }
 
-// test/same_quiz_again.py pins many more quizzes, but this one shows what changed.
-test "a size and seed give the quiz and key that are recorded for them" with scenarios {
-  with_tool(() => {
-    expect run_command("-n 5 -s 3 --key") == CommandResult { stdout: recorded("quiz-5-3.txt") }
-  })
-}
-
-test "the key gives each section's plain deductions first, at any level or none" with scenarios {
+// test/same_quiz_again.py pins many more quizzes, but these show what changed.
+test "a size, seed and level give the quiz and key that are recorded for them" with scenarios {
+  set_time_limit(120s)
   with_tool(() => {
     (args, name) = each(
+      ("-n 6 -s 2", "quiz-6-2.txt"),
+      ("-n 5 -s 3 --key", "quiz-5-3.txt"),
+      // Each section gives its plain deductions first, at any level or none.
       ("-s 11 --key", "quiz-10-11.txt"),
       ("-n 5 -s 50 --key", "quiz-5-50.txt"),
       ("-n 5 -s 142 --key", "quiz-5-142.txt"),
       ("-n 5 -s 99 -l medium --key", "quiz-5-99-medium.txt"),
       ("-n 5 -s 66 -l hard --key", "quiz-5-66-hard.txt"),
       ("-n 5 -s 7 -l easy --key", "quiz-5-7-easy.txt"),
-    )
-    expect run_command(args) == CommandResult { stdout: recorded(name) }
-  })
-}
-
-test "the key doesn't say that a question could be what it has ruled out" with scenarios {
-  with_tool(() => {
-    (args, name) =
-      each(("-s 53 -l easy --key", "quiz-10-53-easy.txt"), ("-s 114 --key", "quiz-10-114.txt"))
-    expect run_command(args) == CommandResult { stdout: recorded(name) }
-  })
-}
-
-test "the key doesn't look ahead to a choice that it has crossed out" with scenarios {
-  with_tool(() => {
-    (args, name) = each(
+      // A plain deduction stays behind the look-aheads that it rests on.
+      ("-n 5 -s 14 --key", "quiz-5-14.txt"),
+      // The key doesn't say that a question could be what it has ruled out.
+      ("-s 53 -l easy --key", "quiz-10-53-easy.txt"),
+      ("-s 114 --key", "quiz-10-114.txt"),
+      // It doesn't look ahead to a choice that it has crossed out.
       ("-s 14 --key", "quiz-10-14.txt"),
       ("-n 5 -s 283 --key", "quiz-5-283.txt"),
       ("-n 5 -s 83 --key", "quiz-5-83.txt"),
       ("-n 5 -s 152 --key", "quiz-5-152.txt"),
+      ("-n 5 -s 15 --key", "quiz-5-15.txt"),
+      // "Q1 is A, C or D, so…" keeps a choice that's been crossed out.
+      ("-n 5 -s 78 --key", "quiz-5-78.txt"),
     )
     expect run_command(args) == CommandResult { stdout: recorded(name) }
   })
@@ -99,6 +90,13 @@ test "sizes and seeds that are out of range are refused" with scenarios {
     refused =
       run_command(each("-n 4", "-n 31", "-n ten", "--seed=-1", "--seed 18446744073709551616"))
     expect refused.exit_code == 2 and refused.stdout == ""
+  })
+}
+
+test "a size that's too large is refused with the limit" with scenarios {
+  with_tool(() => {
+    refused = run_command("-n 31 -s 1")
+    expect refused.exit_code == 2 and refused.stdout == "" and refused.stderr.contains("30")
   })
 }
 
@@ -179,6 +177,29 @@ test "--out removes the key's leftover pages, and nothing that only looks like o
     for name in leftovers { expect read_file("club/{name}") is none }
     for name in others { expect read_file("club/{name}") == "old" }
     expect run_command("-n 5 -s 1 --out club") == CommandResult { stdout: saved }
+  })
+}
+
+test "--key changes nothing that --out saves or removes" with scenarios {
+  set_time_limit(120s)
+  with_tool(() => {
+    expect run_command("-n 15 -s 7 -l hard --out without").exit_code == 0
+    var expected = files_in("without")
+    expected["quiz-15-7-key-3.svg"] = "another quiz\n"
+
+    write_file("club/june/quiz-15-7-hard-key-3.svg", "old\n")
+    write_file("club/june/quiz-15-7-key-3.svg", "another quiz\n")
+    expect run_command("-n 15 -s 7 -l hard --key --out club/june") == CommandResult {
+      stdout: """
+        Saved quiz-15-7-hard.svg
+        Saved quiz-15-7-hard-key.svg
+        Saved quiz-15-7-hard-key-2.svg
+        Removed quiz-15-7-hard-key-3.svg
+
+        """,
+    }
+
+    expect files_in("club/june") == expected
   })
 }
 
@@ -313,8 +334,13 @@ test "a folder that can't be made is reported" with scenarios {
 
 test "a page that can't be saved is reported, and nothing is listed as saved" with scenarios {
   with_tool(() => {
-    // This puts a folder where the key belongs.
-    expect run_command("-n 5 -s 1 --out club/quiz-5-3-key.svg").exit_code == 0
+    // Either of these puts a folder where the key belongs.
+    if each(true, false) {
+      expect run_command("-n 5 -s 1 --out club/quiz-5-3-key.svg").exit_code == 0
+    } else {
+      write_file("club/quiz-5-3-key.svg/notes.txt", "in the way\n")
+    }
+
     write_file("club/quiz-5-3-key-2.svg", "old")
 
     failed = run_command("-n 5 -s 3 --out club")
