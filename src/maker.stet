@@ -2,13 +2,12 @@
 // chain of deductions runs from a foothold to the last answer.
 import random { Rng }
 import ./drafting { Style, draft, one_of }
+import ./key_making { puzzle_with_key }
 import ./letters { Letter }
-import ./merging { merge_rejections }
-import ./ordering { in_key_order }
-import ./puzzles { Puzzle, certify }
+import ./puzzles { Puzzle }
 import ./questions { Place, Question, Quiz }
 import ./rating { Level, rate }
-import ./restating { has_current_candidates, looks_ahead_only_to_open_choices, narrow_candidates }
+import ./restating { has_current_candidates, looks_ahead_only_to_open_choices }
 import ./solver { Attempt, LookAheads, solve }
 import ./steps { has_no_look_ahead }
 import ./wording { prompt }
@@ -83,13 +82,7 @@ fn search(size: QuizSize, seed: u64, level: Level?, taken: [List<Letter>]) -> Pu
     var start = first_draft(edit rng, answers) else continue
     if level is some(wanted) { start = steer(edit rng, start, wanted) else continue }
     (quiz, attempt) = improve(edit rng, start, level) else continue
-    solved = certify(quiz, answers, merge_rejections(quiz, attempt.steps)) catch flaw {
-      panic("the solver's work has a flaw: {flaw}")
-    }
-
-    return certify(quiz, answers, narrow_candidates(size, in_key_order(solved))) catch flaw {
-      panic("the key's order has a flaw: {flaw}")
-    }
+    return puzzle_with_key(quiz, answers, attempt.steps)
   }
 }
 

@@ -1,4 +1,6 @@
 import ./key { Section, sections }
+import ./merging { merge_rejections }
+import ./puzzles { certify }
 import ./rating_model { count_stalls }
 import ./samples { answers_of }
 import ./stages { stages }

@@ -1,5 +1,4 @@
-// Merges steps that read better as one paragraph. This comes before `puzzles.certify`, so that what
-// it checks is what the key says.
+// Merges steps that read better as one paragraph.
 import ./board { Fact }
 import ./conditions { conditions_of }
 import ./questions { Quiz, Span }

@@ -1,29 +1,9 @@
-// Puts the look-aheads last in each section of the key. This comes before the last
-// `puzzles.certify`, so that the order it checks is the key's.
+// Puts the look-aheads last in each section of the key. It only moves steps, and rewrites none.
 import ./board { Board }
-import ./puzzles { Puzzle }
-import ./restating { cut_short, looks_ahead_only_to_open_choices }
-import ./stages { Stage, stages }
+import ./stages { Stage }
 import ./steps { Step, has_no_look_ahead }
 
-// Returns the puzzle's steps, reordered within each stage, and with needless look-aheads cut short.
-pub fn in_key_order(solved: Puzzle) -> List<Step> {
-  claim looks_ahead_only_to_open_choices(result)
-  claim if has_no_look_ahead(solved.steps) { has_no_look_ahead(result) }
-
-  // A step that's cut short is plain, so it moves ahead. It may then cross out what a look-ahead
-  // that it passed supposes, so this repeats. Each round but the last leaves fewer look-aheads.
-  size = solved.quiz.size()
-  parts = stages(solved)
-  var steps = copy solved.steps
-  loop {
-    ordered = look_aheads_last(size, steps, parts)
-    steps = cut_short(size, ordered)
-    if steps == ordered { return steps }
-  }
-}
-
-fn look_aheads_last(quiz_size: Size, steps: [Step], parts: [Stage]) -> List<Step> {
+pub fn look_aheads_last(quiz_size: Size, steps: [Step], parts: [Stage]) -> List<Step> {
   claim if has_no_look_ahead(steps) { has_no_look_ahead(result) }
 
   var ordered = List<Step>(), known = Board.blank(quiz_size)

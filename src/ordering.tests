@@ -4,6 +4,7 @@ import ./merging { merge_rejections }
 import ./puzzles { certify }
 import ./samples { fact }
 import ./solver { solve }
+import ./stages { stages }
 import ./steps { Choice }
 
 // These both cross out A for the question at `place`. Only what they cite and find matters here.

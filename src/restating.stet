@@ -1,5 +1,5 @@
 // Restates each step, given all that the key has shown before it. The solver found it on another
-// board, and cited as little as would do. This comes before the last `puzzles.certify`.
+// board, and cited as little as would do.
 import ./board { Board, Fact }
 import ./letters { Letter, Letters }
 import ./puzzles { is_crossed_out }
@@ -29,8 +29,7 @@ pub fn cut_short(quiz_size: Size, steps: [Step]) -> List<Step> {
   restated
 }
 
-// Leaves out of each "could be" the questions that no longer could. The steps have to be in their
-// final order, since a shorter list rests on more of those before it.
+// Leaves out of each "could be" the questions that no longer could.
 pub fn narrow_candidates(quiz_size: Size, steps: [Step]) -> List<Step> {
   claim has_current_candidates(result)
   claim has_findings_of(result, steps, steps.size)

@@ -1,6 +1,6 @@
 import ./key
+import ./key_making { puzzle_with_key }
 import ./maker { QuizSize, make }
-import ./ordering { in_key_order }
 import ./page_fit { misfits }
 import ./puzzles { certify }
 import ./samples { answers_of, small_quiz }
@@ -60,8 +60,7 @@ test "if a plain deduction moves ahead of the opening, the hint names its questi
   var steps = solve(small_quiz()).steps
   about_q3 = steps.remove(5)
   steps.insert(1, about_q3)
-  solved = certify(small_quiz(), answers_of("CAD"), steps)
-  puzzle = certify(solved.quiz, solved.answers, in_key_order(solved))
+  puzzle = puzzle_with_key(small_quiz(), answers_of("CAD"), steps)
   expect key.sections(puzzle)[0].paragraphs[0].starts_with("If Q3 is A")
   expect words(draw(puzzle, "an edition")).ends_with("There is a foothold in Q3.")
 }
