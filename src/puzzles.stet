@@ -1,7 +1,8 @@
 // A finished puzzle. `certify` is the only way to get one, so whatever is printed has passed it.
-import ./board { Board, Fact, crosses_out }
+import ./board { Board, Fact }
 import ./letters { Letter, Letters }
-import ./questions { Place, Quiz }
+import ./progress { is_established }
+import ./questions { Quiz }
 import ./reasoning { all_hold, follows, is_sound, is_well_argued }
 import ./steps { Step }
 
@@ -61,17 +62,6 @@ spec fn states_only_established(step: Step, steps: [Step], count: Int) -> Bool {
         or is_established(fact, steps, count)
     }
   }
-}
-
-// Each letter that `fact` leaves out has been crossed out by one of the first `count` steps.
-spec fn is_established(fact: Fact, steps: [Step], count: Int) -> Bool {
-  every letter: Letter {
-    fact.letters.has(letter) or is_crossed_out(fact.place, letter, steps, count)
-  }
-}
-
-pub spec fn is_crossed_out(place: Place, letter: Letter, steps: [Step], count: Int) -> Bool {
-  any at in 0..min(count, steps.size) { crosses_out(steps[at].findings, place, letter) }
 }
 
 // Reports whether a step crosses something out with nothing to go on.

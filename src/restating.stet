@@ -2,7 +2,7 @@
 // board, and cited as little as would do.
 import ./board { Board, Fact }
 import ./letters { Letter, Letters }
-import ./puzzles { is_crossed_out }
+import ./progress { is_crossed_out, is_left_by }
 import ./questions { Place }
 import ./steps { Argument, Evidence, Step, has_no_look_ahead }
 
@@ -133,13 +133,4 @@ spec fn has_findings_of(restated: [Step], steps: [Step], count: Int) -> Bool {
   restated.size == count
     and count <= steps.size
     and every at, step in restated { step.findings == steps[at].findings }
-}
-
-// The board lacks just the choices that the first `count` steps cross out.
-spec fn is_left_by(board: Board, steps: [Step], count: Int) -> Bool {
-  every place, left in board.possible {
-    every letter: Letter {
-      left.has(letter) == not is_crossed_out(place, letter, steps, count)
-    }
-  }
 }

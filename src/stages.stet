@@ -1,7 +1,8 @@
 // Divides a puzzle's steps into stages, each of which reaches a new answer.
 import ./board { Board }
 import ./letters { Letter }
-import ./puzzles { Puzzle, is_crossed_out }
+import ./progress { is_crossed_out, is_left_by }
+import ./puzzles { Puzzle }
 import ./steps { Choice }
 
 pub data Stage {
@@ -22,7 +23,7 @@ pub fn stages(puzzle: Puzzle) -> List<Stage> {
   var done = List<Stage>(), board = Board.blank(puzzle.quiz.size()), start: Size = 0
   var before = copy board
   for at, step in puzzle.steps {
-    invariant shows_progress(board, puzzle, at) and board.allows(puzzle.answers)
+    invariant is_left_by(board, puzzle.steps, at) and board.allows(puzzle.answers)
     invariant before.size() == board.size()
     invariant start <= at and start == end_of(done) and are_in_order(done)
     invariant every stage in done { is_faithful(stage, puzzle) }
@@ -78,7 +79,8 @@ spec fn are_in_order(done: [Stage]) -> Bool {
 // A stage announces only right answers, and only once its steps have crossed out all the others.
 spec fn is_faithful(stage: Stage, puzzle: Puzzle) -> Bool {
   stage.end <= puzzle.steps.size
-    and shows_progress(stage.board, puzzle, stage.end)
+    and stage.board.size() == puzzle.quiz.size()
+    and is_left_by(stage.board, puzzle.steps, stage.end)
     and every answer in stage.answers {
       answer.place < puzzle.answers.size
         and answer.letter == puzzle.answers[answer.place]
@@ -86,15 +88,6 @@ spec fn is_faithful(stage: Stage, puzzle: Puzzle) -> Bool {
           is_crossed_out(answer.place, letter, puzzle.steps, stage.end) == (letter != answer.letter)
         }
     }
-}
-
-// The board lacks just the choices that the first `count` steps cross out.
-spec fn shows_progress(board: Board, puzzle: Puzzle, count: Int) -> Bool {
-  board.size() == puzzle.quiz.size() and every place, left in board.possible {
-    every letter: Letter {
-      left.has(letter) == not is_crossed_out(place, letter, puzzle.steps, count)
-    }
-  }
 }
 
 spec fn is_announced(place: Int, done: [Stage]) -> Bool {
