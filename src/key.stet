@@ -6,7 +6,7 @@ import ./phrases {
 }
 import ./puzzles { Puzzle }
 import ./questions { Place, Quiz, Span }
-import ./stages { Stage, stages }
+import ./stages { Stage }
 import ./steps { Choice, Evidence, Step }
 import ./wording { question_label }
 
@@ -19,7 +19,7 @@ pub data Section {
 pub fn Section.heading(self) -> Text { conclusion(@answers.map(answer => answer.fact())) }
 
 pub fn sections(puzzle: Puzzle) -> List<Section> {
-  stages(puzzle).map(stage => section(puzzle, stage))
+  puzzle.stages.map(stage => section(puzzle, stage))
 }
 
 fn section(puzzle: Puzzle, stage: Stage) -> Section {

@@ -1,5 +1,5 @@
 import ./maker { QuizSize, make }
-import ./puzzles { certify }
+import ./puzzles { certify, recertify }
 import ./samples { answers_of, small_quiz }
 import ./solver { solve }
 
@@ -13,11 +13,11 @@ test "the small quiz's key" {
 }
 
 test "a section that runs on past its answer ends with the closing sentence, if it needs one" {
-  var steps = solve(small_quiz()).steps
-  steps.swap(4, 5)
-  steps[4].continues_stage = true
-  steps[6].continues_stage = true
-  written = sections(certify(small_quiz(), answers_of("CAD"), steps))
+  // Steps 3 and 4 give the first two answers, and each trades places with a step about Q3.
+  steps = solve(small_quiz()).steps
+  answers_last = [0, 1, 2, 5, 3, 6, 4, 7, 8].map(at => steps[at])
+  moved = [0, 1, 2, 3, 5, 4, 6, 7, 8].map(at => steps[at])
+  written = sections(recertify(certify(small_quiz(), answers_of("CAD"), answers_last), moved))
   expect written[0].paragraphs[3].ends_with("So Q1 is not E.")
   expect written[0].paragraphs[4].ends_with("So Q3 is not A. That leaves C for Q1.")
   expect written[1].paragraphs == [

@@ -3,7 +3,6 @@ import ./merging { merge_rejections }
 import ./puzzles { certify }
 import ./rating_model { count_stalls }
 import ./samples { answers_of }
-import ./stages { stages }
 
 // The limits in these tests are from NOTES.md, and not the code's constants, which could drift.
 const most_deductions_per_answer = 6
@@ -43,12 +42,11 @@ fn most_alike(quiz: Quiz) -> Int {
 
 // Returns the most deductions that any one section has. A merged step has one for each choice.
 fn longest_wait(puzzle: Puzzle) -> Int {
-  waits = stages(puzzle)
-    .map(
-      stage => puzzle.steps[stage.start..stage.end].sum(
-        step => if step.argument is :impossible(choices, _) { choices.letters.size() } else { 1 }
-      )
+  waits = puzzle.stages.map(
+    stage => puzzle.steps[stage.start..stage.end].sum(
+      step => if step.argument is :impossible(choices, _) { choices.letters.size() } else { 1 }
     )
+  )
 
   waits.max() else panic("there are no stages")
 }
@@ -85,7 +83,7 @@ test "any level gives a puzzle with that rating, a key to suit it, and the same 
 
   plain_steps = match level {
     :easy => puzzle.steps.size
-    :medium => stages(puzzle)[0].end
+    :medium => puzzle.stages[0].end
     :hard => 0
   }
 

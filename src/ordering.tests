@@ -4,7 +4,6 @@ import ./merging { merge_rejections }
 import ./puzzles { certify }
 import ./samples { fact }
 import ./solver { solve }
-import ./stages { stages }
 import ./steps { Choice }
 
 // These both cross out A for the question at `place`. Only what they cite and find matters here.
@@ -56,5 +55,5 @@ test "cutting look-aheads short doesn't change the key's opening" (seed: u64) {
   made = make(6, seed)
   solved = certify(made.quiz, made.answers, merge_rejections(made.quiz, solve(made.quiz).steps))
   expect made.steps[0].first_place()
-    == look_aheads_last(6, solved.steps, stages(solved))[0].first_place()
+    == look_aheads_last(6, solved.steps, solved.stages)[0].first_place()
 }

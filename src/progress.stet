@@ -23,3 +23,12 @@ pub spec fn is_left_by(board: Board, steps: [Step], count: Int) -> Bool {
     }
   }
 }
+
+// The first `count` steps of each list cross out the same choices, in whatever order.
+pub spec fn cross_out_the_same(steps: [Step], others: [Step], count: Int) -> Bool {
+  count <= steps.size and count <= others.size and every place: Place {
+    every letter: Letter {
+      is_crossed_out(place, letter, steps, count) == is_crossed_out(place, letter, others, count)
+    }
+  }
+}

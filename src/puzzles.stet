@@ -1,15 +1,18 @@
-// A finished puzzle. `certify` is the only way to get one, so whatever is printed has passed it.
+// A finished puzzle. `certify` and `recertify` are the only ways to get one, so whatever is printed
+// has passed their check.
 import ./board { Board, Fact }
 import ./letters { Letter, Letters }
 import ./progress { is_established }
 import ./questions { Quiz }
 import ./reasoning { all_hold, follows, is_sound, is_well_argued }
+import ./stages { Stage, are_in_order, is_announced, is_faithful, keeps_stages, stages_of }
 import ./steps { Step }
 
 pub type Puzzle {
   pub readonly quiz: Quiz,
   pub readonly answers: List<Letter>,
   pub readonly steps: List<Step>,
+  pub readonly stages: List<Stage>,
 }
   // There's exactly one way to get every question right.
   claim @quiz.is_consistent(@answers)
@@ -38,6 +41,11 @@ pub type Puzzle {
   claim any finding in @steps[0].findings {
     any letter: Letter { not finding.letters.has(letter) }
   }
+  // The stages take the steps in order, from the first, and skip none on the way.
+  claim are_in_order(@stages)
+  claim every stage in @stages { is_faithful(stage, @steps, @answers) }
+  // Every question gets its answer.
+  claim every place in 0..@quiz.size() { is_announced(place, @stages) }
 
 spec fn are_only_true_choices(answers: [Letter], quiz: Quiz) -> Bool {
   answers.size == quiz.size() and every place, question in quiz.questions {
@@ -135,14 +143,36 @@ spec fn is_explained(board: Board, steps: [Step], count: Int) -> Bool {
 }
 
 // Fails with the first flaw that it finds, if these don't make a fair puzzle.
-pub fn certify(take quiz: Quiz, take answers: List<Letter>, take steps: List<Step>) -> Puzzle {
-  claim if succeeds { result.quiz == old quiz and result.answers == old answers }
-  claim if succeeds { result.steps == old steps }
-
+fn check(quiz: Quiz, answers: [Letter], steps: [Step]) {
   if not has_one_true_choice_each(quiz, answers) { fail Flaw.not_one_true_choice }
   if steps.is_empty() or not is_opening(steps[0]) { fail Flaw.no_opening }
 
   board = replay(quiz, steps)
   if board.possible != answers.map(answer => Letters.only(answer)) { fail Flaw.unfinished }
-  Puzzle { quiz, answers, steps }
+}
+
+// Checks a puzzle, and divides its steps into stages.
+pub fn certify(take quiz: Quiz, take answers: List<Letter>, take steps: List<Step>) -> Puzzle {
+  claim if succeeds { result.quiz == old quiz and result.answers == old answers }
+  claim if succeeds { result.steps == old steps }
+
+  check(quiz, answers, steps)
+  stages = stages_of(steps, answers)
+  Puzzle { quiz, answers, steps, stages }
+}
+
+// Checks a puzzle again, with steps that have been rewritten or moved within their stages. It keeps
+// those stages, so one may now go on past the step that gives its answer.
+pub fn recertify(take puzzle: Puzzle, take steps: List<Step>) -> Puzzle {
+  proved require keeps_stages(steps, puzzle.steps, puzzle.stages)
+  claim if succeeds {
+    result.quiz == (old puzzle).quiz and result.answers == (old puzzle).answers
+  }
+
+  claim if succeeds {
+    result.steps == old steps and result.stages == (old puzzle).stages
+  }
+
+  check(puzzle.quiz, puzzle.answers, steps)
+  Puzzle { ..puzzle, steps }
 }

@@ -61,3 +61,10 @@ test "a step can't find more than follows from it" {
 test "an explanation has to reach every answer" {
   expect certify(small_quiz(), answers_of("CAD"), solution()[..5]) fails :unfinished
 }
+
+test "a rewritten step is checked again, though it crosses out what it did before" {
+  var steps = solution()
+  steps[1].argument = steps[0].argument
+  solved = certify(small_quiz(), answers_of("CAD"), solution())
+  expect recertify(solved, steps) fails :does_not_follow(1)
+}

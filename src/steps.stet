@@ -54,11 +54,7 @@ pub type Argument =
   // This choice would force another one, which then couldn't be true.
   | backfires(choice: Choice, forced: Choice, evidence: Evidence)
 
-pub data Step {
-  argument: Argument,
-  findings: List<Fact>,
-  continues_stage: Bool = false,  // It stays with the step before it, even if that gave an answer.
-}
+pub data Step { argument: Argument, findings: List<Fact> }
 
 pub fn Step.is_look_ahead(self) -> Bool { @argument is :backfires(_, _, _) }
 
