@@ -19,7 +19,7 @@ fn Side.letters(self, condition: Condition) -> Letters {
 
 // Returns the steps that would cross something new off the board, with the plainer kinds first.
 pub fn available_steps(quiz: Quiz, board: Board) -> List<Step> {
-  var from_answers = List<Step>(), from_open = List<Step>(), lookaheads = List<Step>()
+  var from_answers = List<Step>(), from_open = List<Step>(), look_aheads = List<Step>()
   for place, left in board.possible {
     if left.single() is some(letter) {
       add_step(edit from_answers, outright(quiz, board, place))
@@ -29,17 +29,17 @@ pub fn available_steps(quiz: Quiz, board: Board) -> List<Step> {
 
     for letter in left.list() {
       choice = Choice { place, letter }
-      if impossible(quiz, board, choice) is some(step) {
+      if rejection(quiz, board, choice) is some(step) {
         from_open.push(step)
       } else {
-        add_step(edit lookaheads, backfires(quiz, board, choice))
+        add_step(edit look_aheads, look_ahead(quiz, board, choice))
       }
     }
 
     add_step(edit from_open, outright(quiz, board, place))
   }
 
-  from_answers + from_open + lookaheads
+  from_answers + from_open + look_aheads
 }
 
 fn add_step(edit steps: List<Step>, take step: Step?) {
@@ -109,13 +109,13 @@ fn no_slack(quiz: Quiz, board: Board, choice: Choice) -> Step? {
   none
 }
 
-fn impossible(quiz: Quiz, board: Board, choice: Choice) -> Step? {
+fn rejection(quiz: Quiz, board: Board, choice: Choice) -> Step? {
   evidence = try evidence_against(quiz, board, choice, [choice])
-  Step { argument: :impossible(choice.fact(), evidence), findings: [choice.fact().negation()] }
+  Step { argument: :rejection(choice.fact(), evidence), findings: [choice.fact().negation()] }
 }
 
 // Looks one question ahead: a choice may name another question's answer, which then can't be true.
-fn backfires(quiz: Quiz, board: Board, choice: Choice) -> Step? {
+fn look_ahead(quiz: Quiz, board: Board, choice: Choice) -> Step? {
   conditions = conditions_of(quiz, choice.place, choice.letter)
   naming =
     try conditions.first_where(condition => condition.span.size() == 1 and condition.count == 1)
@@ -123,7 +123,7 @@ fn backfires(quiz: Quiz, board: Board, choice: Choice) -> Step? {
   if forced.place == choice.place { return none }
 
   evidence = try evidence_against(quiz, board, forced, [choice, forced])
-  Step { argument: :backfires(choice, forced, evidence), findings: [choice.fact().negation()] }
+  Step { argument: :look_ahead(choice, forced, evidence), findings: [choice.fact().negation()] }
 }
 
 // Finds why `choice` couldn't be true if the `supposed` choices were right.

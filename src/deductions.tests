@@ -8,7 +8,7 @@ fn deduced(question: Question, known: [Fact]) -> List<(List<Fact>, List<Fact>)> 
   steps = available_steps(quiz, Board.knowing(6, known))
   expect steps.all(step => is_sound(quiz, step))
   steps
-    .filter(step => step.witness() == 0 and step.argument is not :backfires(_, _, _))
+    .filter(step => step.witness() == 0 and step.argument is not :look_ahead(_, _, _))
     .map(step => (step.givens(), step.findings))
 }
 
@@ -34,10 +34,10 @@ test "a count that needs every remaining question settles them" {
   expect deduced(count_b, known) == [(known, [fact(1, "B"), fact(3, "B"), fact(4, "B")])]
 }
 
-test "two questions about each other backfire" {
+test "looking ahead crosses out choices of two questions about each other" {
   steps = available_steps(small_quiz(), Board.blank(3))
   crossed_out = steps.filter_map(
-    step => if step.argument is :backfires(choice, _, _) and choice.place == 0 {
+    step => if step.argument is :look_ahead(choice, _, _) and choice.place == 0 {
       choice.letter
     } else {
       none

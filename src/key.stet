@@ -36,15 +36,15 @@ fn section(puzzle: Puzzle, stage: Stage) -> Section {
 
 // Reports whether the step's own words give this answer, and don't just cross out the others.
 fn announces(step: Step, answer: Choice) -> Bool {
-  step.argument is not :impossible(_, _) and step.findings.has(answer.fact())
+  step.argument is not :rejection(_, _) and step.findings.has(answer.fact())
 }
 
 fn paragraph(quiz: Quiz, step: Step) -> Text {
   match step.argument {
     :outright(source) => outright(quiz, source, step.findings)
     :no_slack(choice, evidence) => no_slack(quiz, choice, evidence, step.findings)
-    :impossible(choices, evidence) => rejection(quiz, choices, evidence)
-    :backfires(choice, forced, evidence) => backfire(quiz, choice, forced, evidence)
+    :rejection(choices, evidence) => rejection(quiz, choices, evidence)
+    :look_ahead(choice, forced, evidence) => look_ahead(quiz, choice, forced, evidence)
   }
 }
 
@@ -79,7 +79,7 @@ fn rejection(quiz: Quiz, choices: Fact, evidence: Evidence) -> Text {
     + "But {cited(quiz, evidence, [choices.place])}. So {label} is not {letters}."
 }
 
-fn backfire(quiz: Quiz, choice: Choice, forced: Choice, evidence: Evidence) -> Text {
+fn look_ahead(quiz: Quiz, choice: Choice, forced: Choice, evidence: Evidence) -> Text {
   "{supposition(quiz, choice)} {supposition(quiz, forced)} But {cited(quiz, evidence, [choice.place, forced.place])}. "
     + "So {question_label(choice.place)} is not {choice.letter.text}."
 }

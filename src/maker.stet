@@ -8,7 +8,7 @@ import ./puzzles { Puzzle }
 import ./questions { Place, Question, Quiz }
 import ./rating { Level, rate }
 import ./restating { has_current_candidates, looks_ahead_only_to_open_choices }
-import ./solver { Attempt, LookAheads, solve }
+import ./solver { Attempt, LookAheadPolicy, solve }
 import ./steps { has_no_look_ahead }
 import ./wording { prompt }
 
@@ -23,7 +23,7 @@ type Draft { answers: List<Letter>, questions: List<Question>, styles: List<Styl
 
 fn Draft.quiz(self) -> Quiz { Quiz { questions: @questions } }
 
-table look_aheads_at(level: Level?) -> LookAheads {
+table look_ahead_policy(level: Level?) -> LookAheadPolicy {
   some(:easy)         => :nowhere
   some(:medium)       => :after_first_answer
   some(:hard) or none => :anywhere
@@ -169,9 +169,9 @@ fn improve(edit rng: Rng, take start: Draft, level: Level? = none) -> (Quiz, Att
       and (level != :easy or has_no_look_ahead(attempt.steps))
   }
 
-  look_aheads = look_aheads_at(level)
+  policy = look_ahead_policy(level)
   var current = start, idle = 0
-  var best = solve(current.quiz(), look_aheads)
+  var best = solve(current.quiz(), policy)
   while idle < patience {
     open = best.board.open_places()
     if open.is_empty() { return (current.quiz(), best) }
@@ -181,7 +181,7 @@ fn improve(edit rng: Rng, take start: Draft, level: Level? = none) -> (Quiz, Att
     next = current.altered(edit rng, place) else continue
     quiz = next.quiz()
     if level is not none and rate(quiz) != level { continue }
-    attempt = solve(quiz, look_aheads)
+    attempt = solve(quiz, policy)
     if progress(attempt) < progress(best) { continue }
 
     if attempt.board.open_places().size < open.size { idle = 0 }

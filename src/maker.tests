@@ -44,7 +44,7 @@ fn most_alike(quiz: Quiz) -> Int {
 fn longest_wait(puzzle: Puzzle) -> Int {
   waits = puzzle.stages.map(
     stage => puzzle.steps[stage.start..stage.end].sum(
-      step => if step.argument is :impossible(choices, _) { choices.letters.size() } else { 1 }
+      step => if step.argument is :rejection(choices, _) { choices.letters.size() } else { 1 }
     )
   )
 
@@ -115,7 +115,7 @@ fn put_plainly(look_ahead: Str) -> Text {
 
 fn expect_only_restated(size: QuizSize, seed: u64, level: Level?) {
   puzzle = make(size, seed, level)
-  steps = merge_rejections(puzzle.quiz, solve(puzzle.quiz, look_aheads_at(level)).steps)
+  steps = merge_rejections(puzzle.quiz, solve(puzzle.quiz, look_ahead_policy(level)).steps)
   as_solved = sections(certify(puzzle.quiz, puzzle.answers, steps))
   written = sections(puzzle)
   expect written.map(section => (section.heading(), section.board))

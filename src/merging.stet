@@ -13,10 +13,10 @@ pub fn merge_rejections(quiz: Quiz, steps: [Step]) -> List<Step> {
   var merged = List<Step>()
 
   // No step of a run cites another, since none cites its own question. So they can be regrouped.
-  for run in steps.chunks_by(step => (step.witness(), step.argument is :impossible(_, _))) {
+  for run in steps.chunks_by(step => (step.witness(), step.argument is :rejection(_, _))) {
     var rejections = List<Rejection>()
     for step in run {
-      if step.argument is :impossible(choices, evidence) {
+      if step.argument is :rejection(choices, evidence) {
         add_rejection(edit rejections, quiz, choices, evidence)
       } else {
         merged.push(step)
@@ -25,7 +25,7 @@ pub fn merge_rejections(quiz: Quiz, steps: [Step]) -> List<Step> {
 
     for rejection in rejections {
       merged.push(Step {
-        argument: :impossible(rejection.choices, rejection.evidence),
+        argument: :rejection(rejection.choices, rejection.evidence),
         findings: [rejection.choices.negation()],
       })
     }

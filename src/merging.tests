@@ -3,7 +3,7 @@ import ./samples { fact }
 
 fn rejection(place: Place, letters: Str, known: [Fact]) -> Step {
   choices = fact(place, letters)
-  Step { argument: :impossible(choices, :listed(known)), findings: [choices.negation()] }
+  Step { argument: :rejection(choices, :listed(known)), findings: [choices.negation()] }
 }
 
 // Its choices say that the first B is Q3, Q4, Q5 or Q6, or that there is none.

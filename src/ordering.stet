@@ -61,11 +61,11 @@ fn plain_first(steps: [Step], known: Board) -> List<Step> {
 }
 
 spec fn plain_among(steps: [Step]) -> [Step] {
-  steps.filter(step => step.argument is not :backfires(_, _, _))
+  steps.filter(step => step.argument is not :look_ahead(_, _, _))
 }
 
 spec fn look_aheads_among(steps: [Step]) -> [Step] {
-  steps.filter(step => step.argument is :backfires(_, _, _))
+  steps.filter(step => step.argument is :look_ahead(_, _, _))
 }
 
 spec fn has_same_steps(moved: [Step], steps: [Step]) -> Bool {

@@ -8,13 +8,13 @@ import ./steps { Choice }
 
 // These both cross out A for the question at `place`. Only what they cite and find matters here.
 fn plain(place: Size, cited: [Fact] = []) -> Step {
-  Step { argument: :impossible(fact(place, "A"), :listed(cited)), findings: [not_a(place)] }
+  Step { argument: :rejection(fact(place, "A"), :listed(cited)), findings: [not_a(place)] }
 }
 
 fn look_ahead(place: Size, cited: [Fact] = []) -> Step {
   forced = Choice { place: 9, letter: :a }
   Step {
-    argument: :backfires(Choice { place, letter: :a }, forced, :listed(cited)),
+    argument: :look_ahead(Choice { place, letter: :a }, forced, :listed(cited)),
     findings: [not_a(place)],
   }
 }

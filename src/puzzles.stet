@@ -61,10 +61,10 @@ spec fn states_only_established(step: Step, steps: [Step], count: Int) -> Bool {
     :outright(source) => is_established(source, steps, count)
     :no_slack(choice, evidence) => is_established(choice.fact(), steps, count)
       and every fact in evidence.facts() { is_established(fact, steps, count) }
-    :impossible(choices, evidence) => every fact in evidence.facts() {
+    :rejection(choices, evidence) => every fact in evidence.facts() {
       choices.implies(fact) or is_established(fact, steps, count)
     }
-    :backfires(choice, forced, evidence) => every fact in evidence.facts() {
+    :look_ahead(choice, forced, evidence) => every fact in evidence.facts() {
       choice.fact().implies(fact)
         or forced.fact().implies(fact)
         or is_established(fact, steps, count)

@@ -1,10 +1,10 @@
 import ./samples { answers_of, fact, small_quiz }
 import ./steps { Choice, Evidence }
 
-fn backfire(letter: Letter, forced_letter: Letter) -> Step {
+fn look_ahead(letter: Letter, forced_letter: Letter) -> Step {
   forced = Choice { place: 1, letter: forced_letter }
   Step {
-    argument: :backfires(Choice { place: 0, letter }, forced, :listed([
+    argument: :look_ahead(Choice { place: 0, letter }, forced, :listed([
       Choice { place: 0, letter }.fact(),
     ])),
     findings: [Fact { place: 0, letters: Letters.only(letter).complement() }],
@@ -15,12 +15,12 @@ fn backfire(letter: Letter, forced_letter: Letter) -> Step {
 fn solution() -> List<Step> {
   counted: Evidence = :listed([fact(0, "C"), fact(1, "A")])
   [
-    backfire(:a, :b),
-    backfire(:b, :c),
-    backfire(:d, :e),
-    backfire(:e, :d),
+    look_ahead(:a, :b),
+    look_ahead(:b, :c),
+    look_ahead(:d, :e),
+    look_ahead(:e, :d),
     Step { argument: :outright(fact(0, "C")), findings: [fact(1, "A")] },
-    Step { argument: :impossible(fact(2, "ABCE"), counted), findings: [fact(2, "D")] },
+    Step { argument: :rejection(fact(2, "ABCE"), counted), findings: [fact(2, "D")] },
   ]
 }
 

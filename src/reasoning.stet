@@ -33,10 +33,10 @@ pub spec fn is_well_argued(quiz: Quiz, step: Step) -> Bool {
     :outright(source) => shows(quiz, source, [], step.findings)
     :no_slack(choice, evidence) => shows(quiz, choice.fact(), evidence.facts(), step.findings)
       and suits(quiz, choice.place, evidence)
-    :impossible(choices, evidence) => refutes(quiz, choices, evidence.facts())
+    :rejection(choices, evidence) => refutes(quiz, choices, evidence.facts())
       and suits(quiz, choices.place, evidence)
       and step.findings == [choices.negation()]
-    :backfires(choice, forced, evidence) => shows(quiz, choice.fact(), [], [forced.fact()])
+    :look_ahead(choice, forced, evidence) => shows(quiz, choice.fact(), [], [forced.fact()])
       and refutes(quiz, forced.fact(), evidence.facts())
       and suits(quiz, forced.place, evidence)
       and step.findings == [choice.fact().negation()]
@@ -91,10 +91,10 @@ pub fn is_sound(quiz: Quiz, step: Step) -> Bool {
     :outright(source) => leads_to(quiz, source, [], step.findings)
     :no_slack(choice, evidence) => suits(quiz, choice.place, evidence)
       and leads_to(quiz, choice.fact(), evidence.facts(), step.findings)
-    :impossible(choices, evidence) => suits(quiz, choices.place, evidence)
+    :rejection(choices, evidence) => suits(quiz, choices.place, evidence)
       and are_false(quiz, choices, evidence.facts())
       and step.findings == [choices.negation()]
-    :backfires(choice, forced, evidence) => suits(quiz, forced.place, evidence)
+    :look_ahead(choice, forced, evidence) => suits(quiz, forced.place, evidence)
       and leads_to(quiz, choice.fact(), [], [forced.fact()])
       and are_false(quiz, forced.fact(), evidence.facts())
       and step.findings == [choice.fact().negation()]

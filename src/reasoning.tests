@@ -17,18 +17,16 @@ test "a question's remaining choices limit another, but no further than they say
 
 test "a choice can be crossed out with nothing known" {
   no_a = fact(2, "A")
-  expect passes(:impossible(no_a, :listed([fact(2, "A")])), [fact(2, "BCDE")])
+  expect passes(:rejection(no_a, :listed([fact(2, "A")])), [fact(2, "BCDE")])
 
   forced = choice(1, :b)
-  expect passes(:backfires(choice(0, :a), forced, :listed([fact(0, "A")])), [fact(0, "BCDE")])
+  expect passes(:look_ahead(choice(0, :a), forced, :listed([fact(0, "A")])), [fact(0, "BCDE")])
 }
 
 test "a true finding is refused if the step doesn't cite what it rests on" {
   two = fact(2, "E")
-  expect passes(:impossible(two, :candidates(whole, letters_of("A"), [1])), [fact(2, "ABCD")])
-  expect not passes(:impossible(two, :candidates(whole, letters_of("A"), [0, 1])), [
-    fact(2, "ABCD"),
-  ])
+  expect passes(:rejection(two, :candidates(whole, letters_of("A"), [1])), [fact(2, "ABCD")])
+  expect not passes(:rejection(two, :candidates(whole, letters_of("A"), [0, 1])), [fact(2, "ABCD")])
 }
 
 test "a step can't lean on a question that it doesn't quote" {
@@ -44,25 +42,25 @@ test "a count that's been reached leaves no room for more" {
   expect not passes(argument, [fact(0, "A")])
 }
 
-test "a backfire has to force the choice that it says it does" {
+test "a look-ahead has to force the choice that it says it does" {
   // Q2's C is refuted too if Q1 is A, but it's B that Q1's A forces.
   would_be_a: Evidence = :listed([fact(0, "A")])
-  expect not passes(:backfires(choice(0, :a), choice(1, :c), would_be_a), [fact(0, "BCDE")])
+  expect not passes(:look_ahead(choice(0, :a), choice(1, :c), would_be_a), [fact(0, "BCDE")])
 }
 
-test "a backfire's evidence has to be what refutes the forced choice" {
+test "a look-ahead's evidence has to be what refutes the forced choice" {
   beside_the_point: Evidence = :listed([fact(1, "B")])
-  expect not passes(:backfires(choice(0, :a), choice(1, :b), beside_the_point), [fact(0, "BCDE")])
+  expect not passes(:look_ahead(choice(0, :a), choice(1, :b), beside_the_point), [fact(0, "BCDE")])
 }
 
 test "a rejection refutes each choice that it names, and crosses out just those" {
   no_a: Evidence = :listed([fact(0, "C"), fact(1, "C")])
-  expect passes(:impossible(fact(2, "BE"), no_a), [fact(2, "ACD")])
-  expect not passes(:impossible(fact(2, "BE"), no_a), [fact(2, "CD")])
-  expect not passes(:impossible(fact(2, "BE"), no_a), [fact(2, "ABCD")])
+  expect passes(:rejection(fact(2, "BE"), no_a), [fact(2, "ACD")])
+  expect not passes(:rejection(fact(2, "BE"), no_a), [fact(2, "CD")])
+  expect not passes(:rejection(fact(2, "BE"), no_a), [fact(2, "ABCD")])
 
   // With Q1 still open, one answer could be A, as Q3's D says.
-  expect not passes(:impossible(fact(2, "BD"), :listed([fact(1, "C")])), [fact(2, "ACE")])
+  expect not passes(:rejection(fact(2, "BD"), :listed([fact(1, "C")])), [fact(2, "ACE")])
 }
 
 test "evidence is refused if its words wouldn't make sense, though the choice is false" {
@@ -71,7 +69,7 @@ test "evidence is refused if its words wouldn't make sense, though the choice is
     :no_such_letter,
     :candidates(Span { start: 0, end: 2 }, letters_of("A"), []),
   )
-  expect not passes(:impossible(fact(2, "B"), evidence), [fact(2, "ACDE")])
+  expect not passes(:rejection(fact(2, "B"), evidence), [fact(2, "ACDE")])
 }
 
 test "a step about a question that the quiz doesn't have is refused" {

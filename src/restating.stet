@@ -17,8 +17,8 @@ pub fn cut_short(quiz_size: Size, steps: [Step]) -> List<Step> {
     invariant has_findings_of(restated, steps, at) and is_left_by(board, steps, at)
 
     argument: Argument = match step.argument {
-      :backfires(choice, forced, _) if board.knows(forced.fact().negation()) =>
-        :impossible(choice.fact(), :listed([forced.fact().negation()]))
+      :look_ahead(choice, forced, _) if board.knows(forced.fact().negation()) =>
+        :rejection(choice.fact(), :listed([forced.fact().negation()]))
       else => step.argument
     }
 
@@ -44,9 +44,9 @@ pub fn narrow_candidates(quiz_size: Size, steps: [Step]) -> List<Step> {
     argument: Argument = match step.argument {
       :outright(source) => :outright(source)
       :no_slack(choice, evidence) => :no_slack(choice, narrowed(evidence, board, []))
-      :impossible(choices, evidence) => :impossible(choices, narrowed(evidence, board, [choices]))
-      :backfires(choice, forced, evidence) =>
-        :backfires(choice, forced, narrowed(evidence, board, [choice.fact(), forced.fact()]))
+      :rejection(choices, evidence) => :rejection(choices, narrowed(evidence, board, [choices]))
+      :look_ahead(choice, forced, evidence) =>
+        :look_ahead(choice, forced, narrowed(evidence, board, [choice.fact(), forced.fact()]))
     }
 
     restated.push(Step { ..step, argument })
@@ -93,8 +93,8 @@ spec fn is_current(step: Step, steps: [Step], count: Int) -> Bool {
   match step.argument {
     :outright(_) => true
     :no_slack(_, evidence) => names_just_those_left(evidence, [], steps, count)
-    :impossible(choices, evidence) => names_just_those_left(evidence, [choices], steps, count)
-    :backfires(choice, forced, evidence) =>
+    :rejection(choices, evidence) => names_just_those_left(evidence, [choices], steps, count)
+    :look_ahead(choice, forced, evidence) =>
       names_just_those_left(evidence, [choice.fact(), forced.fact()], steps, count)
   }
 }
@@ -124,7 +124,7 @@ pub spec fn looks_ahead_only_to_open_choices(steps: [Step]) -> Bool {
 }
 
 spec fn supposes_open_choice(step: Step, steps: [Step], count: Int) -> Bool {
-  :backfires(_, forced, _) = step.argument else return true
+  :look_ahead(_, forced, _) = step.argument else return true
   not is_crossed_out(forced.place, forced.letter, steps, count)
 }
 

@@ -12,7 +12,7 @@ fn vowels_among(places: [Place]) -> Evidence {
 }
 
 fn rejecting(choices: Fact, evidence: Evidence) -> Step {
-  Step { argument: :impossible(choices, evidence), findings: [choices.negation()] }
+  Step { argument: :rejection(choices, evidence), findings: [choices.negation()] }
 }
 
 test "a question is a candidate until the key has crossed out each of the letters" {
@@ -26,15 +26,15 @@ test "a question is a candidate until the key has crossed out each of the letter
 test "both choices that a look-ahead supposes count toward its candidates" {
   choice = Choice { place: 0, letter: :b }
   forced = Choice { place: 1, letter: :e }
-  stale = Step { argument: :backfires(choice, forced, vowels_among([1, 2, 3])), findings: [] }
+  stale = Step { argument: :look_ahead(choice, forced, vowels_among([1, 2, 3])), findings: [] }
   expect narrow_candidates(5, [showing(fact(2, "C")), stale])[1].argument
-    == :backfires(choice, forced, vowels_among([1, 3]))
+    == :look_ahead(choice, forced, vowels_among([1, 3]))
 }
 
 test "a look-ahead is cut short only after its second choice has been crossed out" {
   choice = Choice { place: 0, letter: :b }
   look_ahead = Step {
-    argument: :backfires(choice, Choice { place: 1, letter: :e }, vowels_among([1])),
+    argument: :look_ahead(choice, Choice { place: 1, letter: :e }, vowels_among([1])),
     findings: [fact(0, "ACDE")],
   }
 

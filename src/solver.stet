@@ -18,9 +18,9 @@ pub data Attempt {
 }
 
 // Where in a key there may be a look-ahead.
-pub type LookAheads = anywhere | after_first_answer | nowhere
+pub type LookAheadPolicy = anywhere | after_first_answer | nowhere
 
-fn LookAheads.are_allowed_on(self, board: Board) -> Bool {
+fn LookAheadPolicy.are_allowed_on(self, board: Board) -> Bool {
   match self {
     :anywhere => true
     :after_first_answer => board.open_places().size < board.size()
@@ -28,12 +28,12 @@ fn LookAheads.are_allowed_on(self, board: Board) -> Bool {
   }
 }
 
-pub fn solve(quiz: Quiz, look_aheads: LookAheads = :anywhere) -> Attempt {
-  claim if look_aheads == :nowhere { has_no_look_ahead(result.steps) }
+pub fn solve(quiz: Quiz, policy: LookAheadPolicy = :anywhere) -> Attempt {
+  claim if policy == :nowhere { has_no_look_ahead(result.steps) }
 
   var board = Board.blank(quiz.size()), steps = List<Step>()
   loop {
-    (leads, explored) = explore(quiz, board, look_aheads.are_allowed_on(board))
+    (leads, explored) = explore(quiz, board, policy.are_allowed_on(board))
     route = shortest_route(board, leads, explored) else return Attempt {
       steps,
       near_miss: board.choices_left() - explored.choices_left(),

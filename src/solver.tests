@@ -25,7 +25,7 @@ test "deductions that lead to no answer are left out of the explanation" {
 }
 
 test "a quiz that needs a look-ahead for its first answer is stuck without one" {
-  attempt = solve(small_quiz(), each(LookAheads.nowhere, LookAheads.after_first_answer))
+  attempt = solve(small_quiz(), each(LookAheadPolicy.nowhere, LookAheadPolicy.after_first_answer))
   expect attempt.steps == [] and attempt.board.open_places() == [0, 1, 2]
 }
 

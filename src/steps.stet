@@ -50,16 +50,16 @@ pub type Argument =
   // This choice is right, and the evidence leaves just one way to meet its count.
   | no_slack(choice: Choice, evidence: Evidence)
   // None of these choices of a question can be true, given the evidence.
-  | impossible(choices: Fact, evidence: Evidence)
+  | rejection(choices: Fact, evidence: Evidence)
   // This choice would force another one, which then couldn't be true.
-  | backfires(choice: Choice, forced: Choice, evidence: Evidence)
+  | look_ahead(choice: Choice, forced: Choice, evidence: Evidence)
 
 pub data Step { argument: Argument, findings: List<Fact> }
 
-pub fn Step.is_look_ahead(self) -> Bool { @argument is :backfires(_, _, _) }
+pub fn Step.is_look_ahead(self) -> Bool { @argument is :look_ahead(_, _, _) }
 
 pub spec fn has_no_look_ahead(steps: [Step]) -> Bool {
-  every step in steps { step.argument is not :backfires(_, _, _) }
+  every step in steps { step.argument is not :look_ahead(_, _, _) }
 }
 
 // Returns all that the step takes as already established, which leaves out what it only supposes.
@@ -69,8 +69,8 @@ pub fn Step.givens(self) -> List<Fact> {
   match @argument {
     :outright(source) => if source.letters == Letters.full() { [] } else { [source] }
     :no_slack(choice, evidence) => [choice.fact()] + evidence.facts()
-    :impossible(choices, evidence) => evidence.facts().filter(fact => not choices.implies(fact))
-    :backfires(choice, forced, evidence) => evidence.facts()
+    :rejection(choices, evidence) => evidence.facts().filter(fact => not choices.implies(fact))
+    :look_ahead(choice, forced, evidence) => evidence.facts()
       .filter(fact => not choice.fact().implies(fact) and not forced.fact().implies(fact))
   }
 }
@@ -78,8 +78,8 @@ pub fn Step.givens(self) -> List<Fact> {
 // Returns the question that the argument starts from.
 pub fn Step.first_place(self) -> Place {
   match @argument {
-    :outright(choices) | :impossible(choices, _) => choices.place
-    :no_slack(choice, _) | :backfires(choice, _, _) => choice.place
+    :outright(choices) | :rejection(choices, _) => choices.place
+    :no_slack(choice, _) | :look_ahead(choice, _, _) => choice.place
   }
 }
 
@@ -87,8 +87,8 @@ pub fn Step.first_place(self) -> Place {
 // finding were wrong.
 pub fn Step.witness(self) -> Place {
   match @argument {
-    :outright(choices) | :impossible(choices, _) => choices.place
+    :outright(choices) | :rejection(choices, _) => choices.place
     :no_slack(choice, _) => choice.place
-    :backfires(_, forced, _) => forced.place
+    :look_ahead(_, forced, _) => forced.place
   }
 }

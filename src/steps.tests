@@ -6,13 +6,13 @@ fn choice(place: Place, letter: Letter) -> Choice { Choice { place, letter } }
 
 test "a step's givens are what its evidence asserts, less what it only supposes" {
   listed: Evidence = :listed([fact(2, "AE"), fact(0, "A"), fact(1, "C")])
-  expect Step { argument: :backfires(choice(0, :a), choice(1, :b), listed), findings: [] }.givens()
+  expect Step { argument: :look_ahead(choice(0, :a), choice(1, :b), listed), findings: [] }.givens()
     == [fact(2, "AE"), fact(1, "C")]
 
   only_q2: Evidence = :candidates(whole, letters_of("A"), [1])
-  expect Step { argument: :impossible(fact(2, "E"), only_q2), findings: [] }.givens()
+  expect Step { argument: :rejection(fact(2, "E"), only_q2), findings: [] }.givens()
     == [fact(0, "BCDE")]
-  expect Step { argument: :impossible(fact(2, "A"), only_q2), findings: [] }.givens()
+  expect Step { argument: :rejection(fact(2, "A"), only_q2), findings: [] }.givens()
     == [fact(0, "BCDE"), fact(2, "BCDE")]
 }
 
