@@ -1,5 +1,8 @@
-// Finds the deductions that a person could make from what's on a board. Nothing here is trusted:
-// `puzzles.certify` checks each step that ends up in a key.
+// Finds the deductions that a person could make from what's on a board.
+//
+// A key doesn't trust them, since `puzzles.certify` checks each step that ends up in one. But
+// `rating.after_look_aheads` takes the look-aheads with no check, so one that's wrong or missing
+// could change a rating. rating.tests compares them with a slow model.
 import ./board { Board, Fact }
 import ./conditions { Condition, conditions_of }
 import ./letters { Letter, Letters }

@@ -1,11 +1,10 @@
 // Finds all that follows from reading one question at a time. The solver finds less, since it knows
 // only the kinds of deduction that a key has words for.
-part plain_proofs
+part plain_proofs, plain_proof_lists
 
 import ./board { Board }
 import ./conditions { Condition, conditions_of }
 import ./letters { Letter, Letters }
-import ./meeting { are_apart, can_meet, list_meeting, none_is_empty }
 import ./questions { Place, Quiz }
 import ./steps { Choice }
 

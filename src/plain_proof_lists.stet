@@ -1,19 +1,19 @@
-// For proofs only: counts that are within reach can all be met, by one list of answers.
-import ./conditions { Condition }
-import ./letters { Letter, Letters }
+// Only the proofs of plain deductions use this. It shows that counts that are within reach can all
+// be met, by one list of answers.
+part of plain_deductions
 
-pub spec fn none_is_empty(possible: [Letters]) -> Bool {
+spec fn none_is_empty(possible: [Letters]) -> Bool {
   every left in possible { not left.is_empty() }
 }
 
 // The count lies between the fewest and the most of these questions that could have `letters`.
-pub spec fn is_reachable(possible: [Letters], letters: Letters, count: Int) -> Bool {
+spec fn is_reachable(possible: [Letters], letters: Letters, count: Int) -> Bool {
   possible.count(left => left.is_within(letters))
     <= count
     <= possible.count(left => left.overlaps(letters))
 }
 
-pub spec fn can_meet(possible: [Letters], condition: Condition) -> Bool {
+spec fn can_meet(possible: [Letters], condition: Condition) -> Bool {
   condition.span.start <= condition.span.end <= possible.size
     and is_reachable(
       possible[condition.span.start..condition.span.end],
@@ -22,7 +22,7 @@ pub spec fn can_meet(possible: [Letters], condition: Condition) -> Bool {
     )
 }
 
-pub spec fn are_apart(conditions: [Condition]) -> Bool {
+spec fn are_apart(conditions: [Condition]) -> Bool {
   every at, later in conditions {
     every earlier in conditions[..at] {
       earlier.span.end <= later.span.start or later.span.end <= earlier.span.start
@@ -30,7 +30,7 @@ pub spec fn are_apart(conditions: [Condition]) -> Bool {
   }
 }
 
-pub spec fn is_drawn_from(answers: [Letter], possible: [Letters]) -> Bool {
+spec fn is_drawn_from(answers: [Letter], possible: [Letters]) -> Bool {
   answers.size == possible.size
     and every place in 0..possible.size { possible[place].has(answers[place]) }
 }
@@ -69,7 +69,7 @@ spec fn picks(possible: [Letters], letters: Letters, count: Int) -> [Letter] {
   }
 }
 
-pub spec fn meets(answers: [Letter], condition: Condition) -> Bool {
+spec fn meets(answers: [Letter], condition: Condition) -> Bool {
   condition.span.start <= condition.span.end <= answers.size
     and answers[condition.span.start..condition.span.end].count(
       answer => condition.letters.has(answer)
@@ -77,7 +77,7 @@ pub spec fn meets(answers: [Letter], condition: Condition) -> Bool {
 }
 
 // A list that meets all the conditions, each within its own span.
-pub spec fn list_meeting(possible: [Letters], conditions: [Condition]) -> [Letter] {
+spec fn list_meeting(possible: [Letters], conditions: [Condition]) -> [Letter] {
   require none_is_empty(possible) and are_apart(conditions)
   require every condition in conditions { can_meet(possible, condition) }
   claim is_drawn_from(result, possible)
