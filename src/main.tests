@@ -11,16 +11,15 @@ fn recorded(name: Str) -> Text {
   bytes.utf8_lossy()
 }
 
-fn with_tool(scene: fn()) {
-  scenarios.run(main, autostart: false, files: [("taken", "")], scene)
-}
+fn with_tool(scene: fn()) { scenarios.run(main, autostart: false, scene) }
 
-test "it prints ten questions, and the seed that makes them again" with scenarios {
+test "with no seed, it shows a fresh one, which gives that quiz or rating again" with scenarios {
   with_tool(() => {
-    printed = run_command("")
-    expect printed.stdout.count("(E) ") == 10
-    seed = printed.stdout.lines()[1].strip_prefix("10 questions, seed ") else panic("no seed")
-    expect run_command("--seed {seed}") == CommandResult { stdout: printed.stdout }
+    (args, seed_line, questions_shown) = each(("", 1, 10), ("--rate", 0, 0))
+    printed = run_command(args).stdout
+    expect printed.count("(E) ") == questions_shown
+    seed = printed.lines()[seed_line].strip_prefix("10 questions, seed ") else panic("no seed")
+    expect run_command("--seed {seed} {args}") == CommandResult { stdout: printed }
   })
 }
 
@@ -119,25 +118,43 @@ test "--out saves the pages in a folder, which it makes" with scenarios {
   })
 }
 
-test "--out saves the whole sheet and key of the quiz that's asked for" with scenarios {
+test "--out saves the whole sheet and key, and names the quiz in each file's name and on each page"
+    with scenarios {
+  set_time_limit(120s)
   with_tool(() => {
-    saved = run_command("-n 20 -s 7 --out club {each("", "--key")}")
-    puzzle = maker.make(20, 7)
-    edition = "20 questions, seed 7"
-    names = ["quiz-20-7.svg", "quiz-20-7-key.svg", "quiz-20-7-key-2.svg"]
-    expect saved == CommandResult { stdout: names.map(name => "Saved {name}\n").join("") }
-    expect names.filter_map(name => read_file("club/{name}"))
-      == [sheet_page.draw(puzzle, edition)] + key_pages.draw(puzzle, edition)
+    (args, size, level, stem, edition) = each(
+      ("-n 20 -s 7", 20, none, "quiz-20-7", "20 questions, seed 7"),
+      ("-n 20 -s 7 --key", 20, none, "quiz-20-7", "20 questions, seed 7"),
+      (
+        "-n 15 -s 7 --level hard",
+        15,
+        some(Level.hard),
+        "quiz-15-7-hard",
+        "15 questions, seed 7, level hard",
+      ),
+    )
+    names = ["{stem}.svg", "{stem}-key.svg", "{stem}-key-2.svg"]
+    expect run_command("{args} --out club")
+      == CommandResult { stdout: names.map(name => "Saved {name}\n").join("") }
+
+    puzzle = maker.make(QuizSize(size), 7, level)
+    pages = names.filter_map(name => read_file("club/{name}"))
+    expect pages == [sheet_page.draw(puzzle, edition)] + key_pages.draw(puzzle, edition)
+    for page in pages { expect words(page).contains(edition) }
   })
 }
 
-test "--out saves every page even if nobody reads what it prints" with scenarios {
+test "--out saves every page and removes leftovers, even if nobody reads what it prints"
+    with scenarios {
   with_tool(() => {
-    tool = start_command("-n 20 -s 7 --out club")
+    (seed, has_leftover) = each((7, false), (231, true))
+    stem = "quiz-20-{seed}"
+    if has_leftover { write_file("club/{stem}-key-3.svg", "page 3 of 3") }
+
+    tool = start_command("-n 20 -s {seed} --out club")
     tool.close_output()
     expect tool.wait_for_exit(10s) == 1
-    names = ["quiz-20-7.svg", "quiz-20-7-key.svg", "quiz-20-7-key-2.svg"]
-    expect names.filter(name => read_file("club/{name}") is not none) == names
+    expect files_in("club").keys().sorted() == ["{stem}-key-2.svg", "{stem}-key.svg", "{stem}.svg"]
   })
 }
 
@@ -273,17 +290,6 @@ test "after --out, the folder has the quiz's current pages, no older ones, and a
   })
 }
 
-test "--out removes leftover pages even if nobody reads what it prints" with scenarios {
-  with_tool(() => {
-    write_file("club/quiz-20-231-key-3.svg", "page 3 of 3")
-    tool = start_command("-n 20 -s 231 --out club")
-    tool.close_output()
-    expect tool.wait_for_exit(10s) == 1
-    expect files_in("club").keys().sorted()
-      == ["quiz-20-231-key-2.svg", "quiz-20-231-key.svg", "quiz-20-231.svg"]
-  })
-}
-
 test "a leftover page that can't be removed is named, and the command stops there" with scenarios {
   with_tool(() => {
     for number in 2..=4 { write_file("club/quiz-5-1-key-{number}.svg", "old") }
@@ -327,6 +333,7 @@ test "runs that save the same quiz at once all succeed, and clear out its leftov
 
 test "a folder that can't be made is reported" with scenarios {
   with_tool(() => {
+    write_file("taken", "")  // A file has the folder's name.
     expect run_command("--out taken")
       == CommandResult { exit_code: 1, stderr: "selfquiz: \"taken\": it isn't a folder\n" }
   })
@@ -376,14 +383,6 @@ test "--rate gives a quiz the level that was asked for" with scenarios {
   })
 }
 
-test "--rate shows a fresh seed, which gives that rating again" with scenarios {
-  with_tool(() => {
-    printed = run_command("--rate")
-    seed = printed.stdout.lines()[0].strip_prefix("10 questions, seed ") else panic("no seed")
-    expect run_command("--seed {seed} --rate") == CommandResult { stdout: printed.stdout }
-  })
-}
-
 test "--rate is refused with --key or --out, and nothing is saved" with scenarios {
   with_tool(() => {
     refused = run_command("-s 7 --rate {each("--out club", "--key", "-k -o club")}")
@@ -407,20 +406,6 @@ test "anything but easy, medium or hard is refused as a level" with scenarios {
     refused =
       run_command(each("--level expert", "--level Hard", "--level h", "--level=", "--level"))
     expect refused.exit_code == 2 and refused.stdout == "" and refused.stderr.contains("level")
-  })
-}
-
-test "--out names the level in each file's name, and on each page" with scenarios {
-  set_time_limit(120s)
-  with_tool(() => {
-    saved = run_command("-n 15 -s 7 --level hard --out club")
-    puzzle = maker.make(15, 7, :hard)
-    edition = "15 questions, seed 7, level hard"
-    names = ["quiz-15-7-hard.svg", "quiz-15-7-hard-key.svg", "quiz-15-7-hard-key-2.svg"]
-    expect saved == CommandResult { stdout: names.map(name => "Saved {name}\n").join("") }
-    pages = names.filter_map(name => read_file("club/{name}"))
-    expect pages == [sheet_page.draw(puzzle, edition)] + key_pages.draw(puzzle, edition)
-    for page in pages { expect words(page).contains(edition) }
   })
 }
 
