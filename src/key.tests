@@ -1,10 +1,9 @@
 import ./maker { QuizSize, make }
-import ./puzzles { certify, recertify }
-import ./samples { answers_of, small_quiz }
-import ./solver { solve }
+import ./puzzles { recertify }
+import ./samples { small_puzzle, small_steps }
 
 test "the small quiz's key" {
-  written = sections(certify(small_quiz(), answers_of("CAD"), solve(small_quiz()).steps))
+  written = sections(small_puzzle())
   expect written.map(section => section.heading()) == ["Q1 is C", "Q2 is A", "Q3 is D"]
   expect written[0].paragraphs[0]
     == "If Q1 is A, then Q2 is B. If Q2 is B, then Q1 is B. But Q1 would be A. So Q1 is not A."
@@ -14,10 +13,10 @@ test "the small quiz's key" {
 
 test "a section that runs on past its answer ends with the closing sentence, if it needs one" {
   // Steps 3 and 4 give the first two answers, and each trades places with a step about Q3.
-  steps = solve(small_quiz()).steps
+  steps = small_steps()
   answers_last = [0, 1, 2, 5, 3, 6, 4, 7, 8].map(at => steps[at])
   moved = [0, 1, 2, 3, 5, 4, 6, 7, 8].map(at => steps[at])
-  written = sections(recertify(certify(small_quiz(), answers_of("CAD"), answers_last), moved))
+  written = sections(recertify(small_puzzle(answers_last), moved))
   expect written[0].paragraphs[3].ends_with("So Q1 is not E.")
   expect written[0].paragraphs[4].ends_with("So Q3 is not A. That leaves C for Q1.")
   expect written[1].paragraphs == [

@@ -2,10 +2,8 @@ import ./grid_reading { Grid, grids }
 import ./letters { Letters }
 import ./maker { QuizSize, make }
 import ./page_fit { misfits }
-import ./puzzles { certify }
-import ./samples { answers_of, fact, small_quiz }
+import ./samples { fact, small_puzzle }
 import ./sheet_page
-import ./solver { solve }
 import ./steps { Choice }
 import ./svg_reading { labels, words }
 
@@ -85,7 +83,7 @@ test "each answer at the top stands under its question's number" {
 }
 
 test "the small quiz's grids" {
-  puzzle = certify(small_quiz(), answers_of("CAD"), solve(small_quiz()).steps)
+  puzzle = small_puzzle()
   expect grids(draw(puzzle, "an edition")[0], 3) == [
     Grid { heading: "Q1 is C", columns: ["xx@xx", "ooooo", "ooooo"] },
     Grid { heading: "Q2 is A", columns: ["..#..", "@xxxx", "ooooo"] },

@@ -1,26 +1,21 @@
-import ./samples { answers_of, fact, small_quiz }
-import ./steps { Choice, Evidence }
+import ./samples { answers_of, choice, fact, look_ahead, rejection, small_quiz }
+import ./steps { Evidence }
 
-fn look_ahead(letter: Letter, forced_letter: Letter) -> Step {
-  forced = Choice { place: 1, letter: forced_letter }
-  Step {
-    argument: :look_ahead(Choice { place: 0, letter }, forced, :listed([
-      Choice { place: 0, letter }.fact(),
-    ])),
-    findings: [Fact { place: 0, letters: Letters.only(letter).complement() }],
-  }
+// This answer to Q1 forces one to Q2, which says that Q1 is something else.
+fn against_q1(letter: Letter, forced: Letter) -> Step {
+  look_ahead(choice(0, letter), choice(1, forced), :listed([choice(0, letter).fact()]))
 }
 
 // Solves the small quiz by hand.
 fn solution() -> List<Step> {
   counted: Evidence = :listed([fact(0, "C"), fact(1, "A")])
   [
-    look_ahead(:a, :b),
-    look_ahead(:b, :c),
-    look_ahead(:d, :e),
-    look_ahead(:e, :d),
+    against_q1(:a, :b),
+    against_q1(:b, :c),
+    against_q1(:d, :e),
+    against_q1(:e, :d),
     Step { argument: :outright(fact(0, "C")), findings: [fact(1, "A")] },
-    Step { argument: :rejection(fact(2, "ABCE"), counted), findings: [fact(2, "D")] },
+    rejection(fact(2, "ABCE"), counted),
   ]
 }
 

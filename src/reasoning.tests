@@ -1,9 +1,5 @@
-import ./samples { fact, letters_of, small_quiz }
+import ./samples { choice, fact, letters_of, small_quiz, whole }
 import ./steps { Argument }
-
-const whole = Span { start: 0, end: 3 }
-
-fn choice(place: Place, letter: Letter) -> Choice { Choice { place, letter } }
 
 fn passes(argument: Argument, findings: [Fact]) -> Bool {
   is_sound(small_quiz(), Step { argument, findings })

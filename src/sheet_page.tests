@@ -2,9 +2,7 @@ import ./key
 import ./key_making { puzzle_with_key }
 import ./maker { QuizSize, make }
 import ./page_fit { misfits }
-import ./puzzles { certify }
-import ./samples { answers_of, small_quiz }
-import ./solver { solve }
+import ./samples { answers_of, small_puzzle, small_quiz, small_steps }
 import ./svg_reading { labels, words }
 
 test "the sheet has every question with its choices, above the grid" (size: QuizSize, seed: u64) {
@@ -51,13 +49,13 @@ test "the hint names the question that the key starts from, upside down at the f
 
 // Few quizzes open this way, so the test above may not meet one.
 test "if the opening looks one question ahead, the hint names the one that it starts from" {
-  puzzle = certify(small_quiz(), answers_of("CAD"), solve(small_quiz()).steps)
+  puzzle = small_puzzle()
   expect key.sections(puzzle)[0].paragraphs[0].starts_with("If Q1 is A, then Q2 is B. If Q2")
   expect words(draw(puzzle, "an edition")).ends_with("There is a foothold in Q1.")
 }
 
 test "if a plain deduction moves ahead of the opening, the hint names its question" {
-  var steps = solve(small_quiz()).steps
+  var steps = small_steps()
   about_q3 = steps.remove(5)
   steps.insert(1, about_q3)
   puzzle = puzzle_with_key(small_quiz(), answers_of("CAD"), steps)

@@ -1,8 +1,4 @@
-import ./samples { fact, letters_of }
-
-const whole = Span { start: 0, end: 3 }
-
-fn choice(place: Place, letter: Letter) -> Choice { Choice { place, letter } }
+import ./samples { choice, fact, letters_of, whole }
 
 test "a step's givens are what its evidence asserts, less what it only supposes" {
   listed: Evidence = :listed([fact(2, "AE"), fact(0, "A"), fact(1, "C")])
