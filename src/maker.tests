@@ -1,4 +1,3 @@
-import ./key { Section, sections }
 import ./merging { merge_rejections }
 import ./puzzles { certify }
 import ./rating_model { count_stalls }
@@ -51,6 +50,12 @@ fn longest_wait(puzzle: Puzzle) -> Int {
   waits.max() else panic("there are no stages")
 }
 
+// Returns a puzzle that was made at `level`, with its steps still as the solver found them.
+pub fn as_solved(made: Puzzle, level: Level? = none) -> Puzzle {
+  found = solve(made.quiz, look_ahead_policy(level)).steps
+  certify(made.quiz, made.answers, merge_rejections(made.quiz, found))
+}
+
 fn expect_within_limits(puzzle: Puzzle, size: QuizSize) {
   expect puzzle.answers.size == size
   for _, alike in puzzle.answers.group_by(answer => answer) { expect 100 * alike.size <= 40 * size }
@@ -88,75 +93,6 @@ test "any level gives a puzzle with that rating, a key to suit it, and the same 
   }
 
   expect not puzzle.steps[..plain_steps].any(step => step.is_look_ahead())
-}
-
-// What a "could be" names depends on where its paragraph stands.
-fn without_candidates(paragraph: Str) -> Text {
-  paragraph.split_text(". ").filter(sentence => not sentence.contains("could be")).join(". ")
-}
-
-// Splits a section's words into its plain paragraphs, its look-aheads and its closing sentence.
-fn parts_of(section: Section) -> (List<Text>, List<Text>, Text?) {
-  (body, closing) = section.paragraphs.join("\n").cut_text(" That leaves ")
-  paragraphs = body.lines().map(line => without_candidates(line))
-  (
-    paragraphs.filter(paragraph => not paragraph.contains(". If ")),
-    paragraphs.filter(paragraph => paragraph.contains(". If ")),
-    closing.map(words => "{words}"),
-  )
-}
-
-// Returns the plain form of "If Q2 is B, then Q4 is E. If Q4 is E, then… So Q2 is not B."
-fn put_plainly(look_ahead: Str) -> Text {
-  sentences = look_ahead.split_text(". ").list()
-  supposed = sentences[1].trim_prefix("If ").cut(',').0
-  "{sentences[0]}. But {supposed.replace(" is ", " is not ")}. {sentences[sentences.size - 1]}"
-}
-
-fn expect_only_restated(size: QuizSize, seed: u64, level: Level?) {
-  puzzle = make(size, seed, level)
-  steps = merge_rejections(puzzle.quiz, solve(puzzle.quiz, look_ahead_policy(level)).steps)
-  as_solved = sections(certify(puzzle.quiz, puzzle.answers, steps))
-  written = sections(puzzle)
-  expect written.map(section => (section.heading(), section.board))
-    == as_solved.map(section => (section.heading(), section.board))
-
-  for at, section in written {
-    (plain, look_aheads, closing) = parts_of(section)
-    (solved_plain, solved_look_aheads, solved_closing) = parts_of(as_solved[at])
-    expect closing == solved_closing
-    expect plain.filter(words => solved_plain.has(words)) == solved_plain
-    expect look_aheads == solved_look_aheads.filter(words => look_aheads.has(words))
-
-    shortened = solved_look_aheads.filter(words => not look_aheads.has(words))
-    expect plain.filter(words => not solved_plain.has(words)).sorted()
-      == shortened.map(words => put_plainly(words)).sorted()
-  }
-}
-
-test "the key has the solver's headings, boards, closing sentences and paragraphs, some cut short" (
-  size: QuizSize,
-  seed: u64,
-  level: Level?,
-) {
-  set_time_limit(120s)
-  expect_only_restated(size, seed, level)
-}
-
-// Only about one key in 40,000 is like these. The second one's look-ahead is then cut short.
-test "look-aheads that move past a section's answer stay in that section" {
-  (size, seed, at, ending) = each(
-    (
-      5,
-      152,
-      1,
-      "If Q3 is C, then exactly 3 answers are C. But then only Q3 could be C. So Q5 is not D.",
-    ),
-    (7, 5896, 2, "If Q3 is C, then the last C is Q6. But Q6 is not C. So Q3 is not C."),
-  )
-  expect_only_restated(QuizSize(size), u64(seed), none)
-  paragraphs = sections(make(QuizSize(size), u64(seed)))[at].paragraphs
-  expect paragraphs[paragraphs.size - 1].ends_with(ending)
 }
 
 test "trying every list finds no stall in an easy quiz, one in a medium one, and more in a hard one" {
