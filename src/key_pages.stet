@@ -20,7 +20,7 @@ const picture_top = 15
 const body = Font { size: 11 }
 const headline = Font { size: 14, weight: :bold }
 
-pub fn draw(puzzle: Puzzle, edition: Str) -> List<Text> {
+pub fn draw(puzzle: Puzzle, caption: Str) -> List<Text> {
   var pages = List<List<Html>>(), parts = summary(puzzle.answers), y = top + summary_height
   var before = Board.blank(puzzle.quiz.size())
   for at, section in key.sections(puzzle) {
@@ -41,7 +41,7 @@ pub fn draw(puzzle: Puzzle, edition: Str) -> List<Text> {
   pages.push(parts)
   List.filled_by(pages.size, at => {
     page_number = if pages.size > 1 { ", page {at + 1} of {pages.size}" } else { "" }
-    drawing.page("The key to {edition}{page_number}", pages[at])
+    drawing.page("The key to {caption}{page_number}", pages[at])
   })
 }
 

@@ -55,9 +55,9 @@ test "each level fits beside the title, whole, with a seed of any length" {
   puzzle = make(15, 1)
   for level in ["easy", "medium", "hard"] {
     for digits in 1..=20 {
-      edition = "30 questions, seed {"8".repeat(digits)}, level {level}"
-      for page in [sheet_page.draw(puzzle, edition)] + draw(puzzle, edition) {
-        expect misfits(page) == [] and words(page).contains(edition)
+      caption = "30 questions, seed {"8".repeat(digits)}, level {level}"
+      for page in [sheet_page.draw(puzzle, caption)] + draw(puzzle, caption) {
+        expect misfits(page) == [] and words(page).contains(caption)
       }
     }
   }

@@ -1,14 +1,11 @@
 import cli
-import file_details
 import io
 import system { Stdout }
-import ./key_pages
+import ./editions { Edition }
 import ./maker { QuizSize }
-import ./page_names { key_page_name, key_pages_after }
 import ./plain_text
-import ./puzzles { Puzzle }
-import ./rating { Level, rate }
-import ./sheet_page
+import ./rating { Level }
+import ./saving
 
 const program = "selfquiz"
 
@@ -51,51 +48,23 @@ fn run(options: Options) {
       and Console.line never called
   }
 
-  // A fresh seed is kept short enough to copy from a printed sheet.
-  seed = options.seed else u64(Random.below(1_000_000))
-  puzzle = maker.make(options.questions, seed, options.level)
-  var edition = "{options.questions} questions, seed {seed}"
-  var stem = "quiz-{options.questions}-{seed}"
-  if options.level is some(level) {
-    edition += ", level {level.name}"
-    stem += "-{level.name}"
-  }
-
+  edition = chosen_edition(options)
+  puzzle = maker.make(edition.size, edition.seed, edition.level)
   if options.rate {
-    rating = rate(puzzle.quiz) else panic("a quiz with a key needs no guess")
-    io.write_stdout("{edition}\nRating: {rating.name}\n")
-    return
+    io.write_stdout(plain_text.rating(puzzle, edition.caption()))
+  } else if options.out is some(folder) {
+    changes = saving.save(folder.path(), puzzle, edition)
+    io.write_stdout(changes.report())
+  } else {
+    io.write_stdout(plain_text.sheet(puzzle, edition.caption()))
+    if options.key { io.write_stdout("\n" + plain_text.answer_key(puzzle)) }
   }
-
-  if options.out is some(folder) {
-    save(folder.path(), stem, puzzle, edition)
-    return
-  }
-
-  io.write_stdout(plain_text.sheet(puzzle, edition))
-  if options.key { io.write_stdout("\n" + plain_text.answer_key(puzzle)) }
 }
 
-// `stem` names the puzzle, so one quiz's files never replace another's.
-fn save(folder: Path, stem: Str, puzzle: Puzzle, edition: Str) {
-  var pages: List<(Text, Text)> = [("{stem}.svg", sheet_page.draw(puzzle, edition))]
-  key = key_pages.draw(puzzle, edition)
-  for at, page in key { pages.push((key_page_name(stem, at + 1), page)) }
-
-  io.make_folders(folder)
-  for (name, svg) in pages { io.save("{folder}/{name}", svg) }
-  var report = pages.map(((name, _)) => "Saved {name}\n").join("")
-
-  // An earlier version may have saved this key on more pages.
-  for name in key_pages_after(stem, key.size, io.list_names(folder)) {
-    path: Path = "{folder}/{name}"
-    found = file_details.metadata(path, follow: false) else continue
-    if found.kind == :folder { continue }
-    io.remove(path)
-    report += "Removed {name}\n"
-  }
-
-  io.write_stdout(report)
+fn chosen_edition(options: Options) -> Edition {
+  // A fresh seed is kept short enough to copy from a printed sheet.
+  seed = options.seed else u64(Random.below(1_000_000))
+  Edition { size: options.questions, seed, level: options.level }
 }
 
 fn main() -> u8 {

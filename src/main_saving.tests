@@ -37,7 +37,7 @@ test "--out saves the whole sheet and key, and names the quiz in each file's nam
     with scenarios {
   set_time_limit(120s)
   with_tool(() => {
-    (args, size, level, stem, edition) = each(
+    (args, size, level, stem, caption) = each(
       ("-n 20 -s 7", 20, none, "quiz-20-7", "20 questions, seed 7"),
       ("-n 20 -s 7 --key", 20, none, "quiz-20-7", "20 questions, seed 7"),
       (
@@ -54,8 +54,8 @@ test "--out saves the whole sheet and key, and names the quiz in each file's nam
 
     puzzle = maker.make(QuizSize(size), 7, level)
     pages = names.filter_map(name => read_file("club/{name}"))
-    expect pages == [sheet_page.draw(puzzle, edition)] + key_pages.draw(puzzle, edition)
-    for page in pages { expect words(page).contains(edition) }
+    expect pages == [sheet_page.draw(puzzle, caption)] + key_pages.draw(puzzle, caption)
+    for page in pages { expect words(page).contains(caption) }
   })
 }
 

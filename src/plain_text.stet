@@ -1,13 +1,14 @@
-// The sheet and the key as plain text, for a terminal.
+// The sheet, the key and the rating as plain text, for a terminal.
 import unicode/wrapping
 import ./key
 import ./letters { Letter }
 import ./puzzles { Puzzle }
+import ./rating { rate }
 import ./wording { choice_label, instructions, prompt, question_label, title }
 
-pub fn sheet(puzzle: Puzzle, edition: Str) -> Text {
+pub fn sheet(puzzle: Puzzle, caption: Str) -> Text {
   quiz = puzzle.quiz
-  var lines: List<Text> = [title, edition, ""]
+  var lines: List<Text> = [title, caption, ""]
   for line in instructions { lines.push(line) }
 
   for place, question in quiz.questions {
@@ -34,4 +35,9 @@ pub fn answer_key(puzzle: Puzzle) -> Text {
   }
 
   lines.join("\n") + "\n"
+}
+
+pub fn rating(puzzle: Puzzle, caption: Str) -> Text {
+  level = rate(puzzle.quiz) else panic("a quiz with a key needs no guess")
+  "{caption}\nRating: {level.name}\n"
 }

@@ -32,7 +32,7 @@ const compact = Scale {
   choice_width: 60,
 }
 
-pub fn draw(puzzle: Puzzle, edition: Str) -> Text {
+pub fn draw(puzzle: Puzzle, caption: Str) -> Text {
   quiz = puzzle.quiz
   var parts = List<Html>()
   for row, sentence in instructions {
@@ -51,7 +51,7 @@ pub fn draw(puzzle: Puzzle, edition: Str) -> Text {
 
   parts += working_grid(quiz.size())
   parts.push(upside_down_hint(puzzle.steps[0].first_place()))
-  drawing.page(edition, parts)
+  drawing.page(caption, parts)
 }
 
 // Spreads the questions down the page, with the same space around each.
