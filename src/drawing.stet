@@ -8,6 +8,9 @@ pub const page_width = 794
 pub const page_height = 1123
 pub const margin = 56
 pub const right_edge = page_width - margin
+pub const content_width = right_edge - margin
+const bottom_margin = 44
+pub const bottom_edge = page_height - bottom_margin
 const title_width = 345  // This includes a gap after it.
 
 pub const ink = "#22262e"
@@ -46,12 +49,12 @@ pub fn circle(x: Int, y: Int, radius: Int, fill: Str, outline: Str) -> Html {
 pub fn page(subtitle: Str, parts: [Html]) -> Text {
   // A long seed takes the subtitle onto a second line.
   font = Font { size: 13, color: faint, anchor: :end }
-  lines = wrap(subtitle, font, right_edge - margin - title_width)
+  lines = wrap(subtitle, font, content_width - title_width)
   var heading = List.filled_by(
     lines.size,
     row => text(right_edge, 80 - 16 * (lines.size - 1 - row), font, lines[row]),
   )
-  heading.push(box(margin, 94, right_edge - margin, 1, accent, accent))
+  heading.push(box(margin, 94, content_width, 1, accent, accent))
 
   svg: Html = """
     <svg xmlns="http://www.w3.org/2000/svg" width="210mm" height="297mm" viewBox="0 0 {page_width} {page_height}" font-family="Helvetica, Arial, 'Liberation Sans', sans-serif">

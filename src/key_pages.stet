@@ -2,15 +2,17 @@
 import markup
 import ./board { Board }
 import ./drawing {
-  Font, accent, box, circle, faint, hairline, ink, line, margin, paper, right_edge, text, wash,
+  Font, accent, bottom_edge, box, circle, content_width, faint, hairline, ink, line, margin, paper,
+  right_edge, text, wash,
 }
 import ./key { Section }
 import ./letters { Letter, letter_count }
+import ./number_row { NumberRow }
 import ./puzzles { Puzzle }
 
 const top = 110
-const bottom = drawing.page_height - 44
-const summary_height = 76
+const answer_strip_height = 44
+const summary_height = 76  // This takes in the strip, and the note below it.
 const indent = 32
 const line_height = 14
 const paragraph_gap = 3
@@ -20,12 +22,20 @@ const picture_top = 15
 const body = Font { size: 11 }
 const headline = Font { size: 14, weight: :bold }
 
+const max_cell_size = 10
+
+// A long quiz's cells shrink to fit this, which leaves over half of the page's width for the words.
+const max_grid_width = 240
+
+// The grid's letters stand in this gap, and it keeps the words clear of them.
+const gap_before_grid = 28
+
 pub fn draw(puzzle: Puzzle, caption: Str) -> List<Text> {
   var pages = List<List<Html>>(), parts = summary(puzzle.answers), y = top + summary_height
   var before = Board.blank(puzzle.quiz.size())
   for at, section in key.sections(puzzle) {
     height = section_height(section)
-    if y + height > bottom {
+    if y + height > bottom_edge {
       pages.push(replace(edit parts, []))
       y = top
     } else {
@@ -47,19 +57,11 @@ pub fn draw(puzzle: Puzzle, caption: Str) -> List<Text> {
 
 // The answers in the sheet's order, for marking, and a note on how to read the boards.
 fn summary(answers: [Letter]) -> List<Html> {
-  width = (right_edge - margin) / answers.size
-  left = margin + (right_edge - margin - answers.size * width) / 2
-  var parts: List<Html> = [box(margin, top, right_edge - margin, 44, wash, wash)]
+  row = NumberRow(answers.size)
+  var parts: List<Html> = [box(margin, top, content_width, answer_strip_height, wash, wash)]
   for place, answer in answers {
-    x = left + place * width + width / 2
-    parts.push(
-      text(
-        x,
-        top + 16,
-        Font { size: 11, color: accent, weight: :bold, anchor: :middle },
-        "{place + 1}",
-      )
-    )
+    x = row.middle_of(place)
+    parts.push(row.number(place, top + 16))
     parts.push(text(x, top + 36, Font { size: 16, weight: :bold, anchor: :middle }, answer.text))
   }
 
@@ -68,11 +70,13 @@ fn summary(answers: [Letter]) -> List<Html> {
   parts
 }
 
-fn cell_size(quiz_size: Size) -> Int { min(10, 240 / quiz_size) }
+fn cell_size(quiz_size: Size) -> Int { min(max_cell_size, max_grid_width / quiz_size) }
 
 fn board_left(quiz_size: Size) -> Int { right_edge - quiz_size * cell_size(quiz_size) }
 
-fn words_width(section: Section) -> Int { board_left(section.board.size()) - 28 - margin - indent }
+fn words_width(section: Section) -> Int {
+  board_left(section.board.size()) - gap_before_grid - margin - indent
+}
 
 fn wrapped_heading(section: Section) -> List<Text> {
   drawing.wrap(section.heading(), headline, words_width(section))

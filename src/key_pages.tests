@@ -15,7 +15,7 @@ test "the pages have every section whole and in order, and no text is out of pla
   puzzle = make(size, seed)
   pages = draw(puzzle, "an edition")
   for page in pages {
-    expect labels(page).all(label => label.y <= bottom)
+    expect labels(page).all(label => label.y <= bottom_edge)
     expect misfits(page) == []
   }
 
@@ -72,7 +72,8 @@ test "the first page begins with the answers in the sheet's order" {
 test "each answer at the top stands under its question's number" {
   size = QuizSize(each(5, 17, 30))
   puzzle = make(size, 1)
-  summary = labels(draw(puzzle, "an edition")[0]).filter(label => top < label.y < top + 44)
+  summary =
+    labels(draw(puzzle, "an edition")[0]).filter(label => top < label.y < top + answer_strip_height)
   for place, answer in puzzle.answers {
     number = summary.first_where(label => label.words == "{place + 1}") else panic("no number")
     expect summary

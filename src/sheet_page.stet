@@ -1,9 +1,11 @@
 // Draws the sheet: the questions, a grid to work in, and a hint at where to start.
 import markup
 import ./drawing {
-  Font, accent, box, circle, faint, hairline, line, margin, paper, right_edge, text, wash,
+  Font, accent, bottom_edge, box, circle, content_width, faint, hairline, line, margin, paper,
+  right_edge, text, wash,
 }
 import ./letters { Letter, letter_count }
+import ./number_row { NumberRow }
 import ./puzzles { Puzzle }
 import ./questions { Place, Quiz, Span }
 import ./wording { choice_label, instructions, prompt, question_label }
@@ -11,6 +13,7 @@ import ./wording { choice_label, instructions, prompt, question_label }
 const questions_top = 160
 const questions_bottom = 946
 const column_gap = 22
+const half_width = (content_width - column_gap) / 2  // Each of two columns is this wide.
 const max_in_one_column = 15
 
 // The sizes of a question's parts, which are smaller when there are two columns.
@@ -39,14 +42,13 @@ pub fn draw(puzzle: Puzzle, caption: Str) -> Text {
     parts.push(text(margin, 120 + 19 * row, Font { size: 13, color: faint }, sentence))
   }
 
-  width = right_edge - margin
   if quiz.size() <= max_in_one_column {
-    parts += column(quiz, Span { start: 0, end: quiz.size() }, margin, width, roomy)
+    parts += column(quiz, Span { start: 0, end: quiz.size() }, margin, content_width, roomy)
   } else {
     split = quiz.size().ceil_div(2)
-    half = (width - column_gap) / 2
-    parts += column(quiz, Span { start: 0, end: split }, margin, half, compact)
-    parts += column(quiz, Span { start: split, end: quiz.size() }, right_edge - half, half, compact)
+    second_left = right_edge - half_width
+    parts += column(quiz, Span { start: 0, end: split }, margin, half_width, compact)
+    parts += column(quiz, Span { start: split, end: quiz.size() }, second_left, half_width, compact)
   }
 
   parts += working_grid(quiz.size())
@@ -115,27 +117,17 @@ fn choices(quiz: Quiz, place: Place, left: Int, middle: Int, scale: Scale) -> Li
 
 // A cell for each choice of each question, to cross out as it's ruled out.
 fn working_grid(quiz_size: Size) -> List<Html> {
-  cell_width = (right_edge - margin) / quiz_size
+  numbers = NumberRow(quiz_size)
   cell_height = 18
-  left = margin + (right_edge - margin - quiz_size * cell_width) / 2
   top = questions_bottom + 26
   var parts = List<Html>()
   for place in 0..quiz_size {
-    x = left + place * cell_width
-    middle = x + cell_width / 2
-    parts.push(
-      text(
-        middle,
-        top - 6,
-        Font { size: 11, color: accent, weight: :bold, anchor: :middle },
-        "{place + 1}",
-      )
-    )
+    parts.push(numbers.number(place, top - 6))
     parts.push(
       box(
-        x,
+        numbers.left_of(place),
         top,
-        cell_width,
+        numbers.column_width,
         letter_count * cell_height,
         if place % 2 == 0 { wash } else { paper },
         hairline,
@@ -144,7 +136,7 @@ fn working_grid(quiz_size: Size) -> List<Html> {
     for row, letter in Letter.all {
       parts.push(
         text(
-          middle,
+          numbers.middle_of(place),
           top + row * cell_height + 13,
           Font { size: 11, color: faint, anchor: :middle },
           letter.text,
@@ -158,7 +150,7 @@ fn working_grid(quiz_size: Size) -> List<Html> {
 
 fn upside_down_hint(place: Place) -> Html {
   x = drawing.page_width / 2
-  y = drawing.page_height - 44
+  y = bottom_edge
   hint = text(
     x,
     y,

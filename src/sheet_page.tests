@@ -66,7 +66,7 @@ test "if a plain deduction moves ahead of the opening, the hint names its questi
 test "the longest question, in every place, still leaves room between rows" {
   size = Size(each(max_in_one_column, 30))
   quiz = Quiz { questions: List.filled(size, :locate(:first, :own_answer, [0, 1, 2, 3, none])) }
-  (width, scale) = if size == 30 { (330, compact) } else { (right_edge - margin, roomy) }
+  (width, scale) = if size == 30 { (half_width, compact) } else { (content_width, roomy) }
   drawn = labels(
     column(quiz, Span { start: 0, end: 15 }, margin, width, scale).map(part => part.xml()).join("")
   )
