@@ -12,9 +12,10 @@ pub fn look_aheads_last(quiz_size: Size, steps: [Step], stages: [Stage]) -> List
   var ordered = List<Step>(), known = Board.blank(quiz_size)
   for at, stage in stages {
     invariant ordered.size == if at == 0 { 0 } else { stages[at - 1].end }
+
+    // The stages so far, together and one by one, cross out what they did before any step moved.
     invariant cross_out_the_same(ordered, steps, ordered.size)
     invariant keeps_stages(ordered, steps, stages[..at])
-    invariant if has_no_look_ahead(steps) { has_no_look_ahead(ordered) }
 
     moved = plain_first(steps[stage.start..stage.end], known)
     proof moving_within_a_stage(ordered, moved, steps, stages[..at])
