@@ -3,7 +3,8 @@ import ./puzzles { certify }
 import ./rating_model { count_stalls }
 import ./samples { answers_of }
 
-// The limits in these tests are from NOTES.md, and not the code's constants, which could drift.
+// The limits in these tests are from README.md and NOTES.md, and not the code's constants, which
+// could drift.
 const most_deductions_per_answer = 6
 
 table most_of_a_kind(size: QuizSize) -> Int {

@@ -1,5 +1,6 @@
-// A slow model of the rating, from the words in NOTES.md. It tries every list of answers, so it
-// suits only small quizzes, and it knows nothing of conditions, boards or the solver.
+// A slow model of the rating, from the words in README.md and NOTES.md. It tries every list of
+// answers, so it suits only small quizzes, and it knows nothing of conditions, boards or the
+// solver.
 import ./letters { Letter }
 import ./questions { Place, Question, Quiz, Sought }
 import ./steps { Choice }
