@@ -22,7 +22,7 @@ pub fn puzzle_with_key(quiz: Quiz, answers: [Letter], found: [Step]) -> Puzzle {
   merged = merge_rejections(quiz, found)
 
   // 2. Check the solver's work, since ordering counts on each step to use only what earlier ones
-  // establish. This also fixes the stages, while each still ends at the step that gives its answer.
+  // establish. This also sets the stages, while each still ends at the step that gives its answer.
   solved = certify(quiz, answers, merged) catch flaw {
     panic("the solver's work has a flaw: {flaw}")
   }
